@@ -1,0 +1,145 @@
+// The text of a question, as a list of words. Each punctuation mark is a word of its own. Phrases
+// are matched by whole words, so "500" is never found inside "1,500".
+import unicode
+
+pub type Wording { pub readonly words: List<Text>, layouts: List<Layout> }
+  where words.size == layouts.size
+
+pub Wording is Equal
+
+data Layout { shape: Shape, has_space_before: Bool }
+
+// An opening mark sticks to the word after it, and a closing mark to the word before it.
+type Shape = plain | opening | closing | loose
+
+// A straight quote or a dash could face either way, so it goes by the words that it's attached to.
+table shape_of_mark(mark: Char, follows_word: Bool, precedes_word: Bool) -> Shape {
+  '(' or '[' or '¿' or '¡' or '«' or '“' or '‘' or '$' | _ | _     => :opening
+  ')' or ']' or '?' or '!' or '»' or '”' or '’' or '%' | _ | _     => :closing
+  '.' or ',' or ';' or ':' or '…' | _                      | _     => :closing
+  _                               | false                  | true  => :opening
+  _                               | true                   | false => :closing
+  _                               | _                      | _     => :loose
+}
+
+fn is_plain(c: Char) -> Bool { not unicode.is_punctuation_or_symbol(c) }
+
+// Between two letters or digits these are part of the word, as in 1,500.50, 10:30 or k'an.
+fn is_joiner(c: Char) -> Bool { c is '.' | ',' | ':' | '/' | '-' | '\'' | '’' }
+
+// Says whether a space goes between two words that an amendment has brought together.
+table needs_space(left: Shape, right: Shape, had_space: Bool) -> Bool {
+  :opening           | _                  | _ => false
+  _                  | :closing           | _ => false
+  :plain or :closing | :plain or :opening | _ => true
+  _                  | _                  | _ => had_space
+}
+
+// Any run of spaces and line breaks becomes one space, and an accented letter is the same whether
+// it was typed as one character or two.
+pub fn Wording.new(text: Str) -> Wording {
+  var words = List<Text>(), layouts = List<Layout>()
+  composed = unicode.nfc(text)
+  for run in unicode.words(composed) {
+    for at, (word, shape) in split_off_punctuation(run) {
+      layouts.push(Layout { shape, has_space_before: at == 0 and not words.is_empty() })
+      words.push(word)
+    }
+  }
+
+  Wording { words, layouts }
+}
+
+// Splits text that has no spaces in it.
+fn split_off_punctuation(run: Str) -> List<(Text, Shape)> {
+  chars = run.char_list()
+  first_plain = chars.find_where(is_plain)
+  last_plain = chars.find_last_where(is_plain)
+  var words = List<(Text, Shape)>(), is_in_word = false
+  for at, c in chars {
+    joins = is_in_word and is_joiner(c) and chars.get(at + 1) is some(next) and is_plain(next)
+    if is_plain(c) or joins {
+      if not is_in_word { words.push(("", :plain)) }
+      is_in_word = true
+    } else {
+      follows_word = first_plain is some(first) and first < at
+      precedes_word = last_plain is some(last) and last > at
+      words.push(("", shape_of_mark(c, follows_word, precedes_word)))
+      is_in_word = false
+    }
+
+    words[words.size - 1].0.push_char(c)
+  }
+
+  words
+}
+
+pub fn Wording.text(self) -> Text {
+  var text = ""
+  for at, word in @words {
+    if at > 0 and @layouts[at].has_space_before { text.push(' ') }
+    text.add(word)
+  }
+
+  text
+}
+
+// Why a phrase doesn't pick out one place.
+pub type Misfit = missing | ambiguous
+
+pub spec fn is_at(words: [Text], phrase: [Text], at: Int) -> Bool {
+  phrase.size > 0 and 0 <= at <= words.size - phrase.size and words[at..at + phrase.size] == phrase
+}
+
+pub spec fn is_only_at(words: [Text], phrase: [Text], at: Int) -> Bool {
+  is_at(words, phrase, at) and every other in 0..words.size {
+    if is_at(words, phrase, other) { other == at }
+  }
+}
+
+// Returns the one place where the phrase starts.
+pub fn Wording.locate(self, phrase: Wording) -> Size {
+  claim if succeeds { is_only_at(@words, phrase.words, result) }
+  claim if fails {
+    every at in 0..@words.size { not is_only_at(@words, phrase.words, at) }
+  }
+
+  length = phrase.words.size
+  if length == 0 { fail Misfit.missing }
+
+  var found: Size? = none
+  for at in 0..@words.size - length + 1 {
+    if @words[at..at + length] == phrase.words {
+      if found is not none { fail Misfit.ambiguous }
+      found = at
+    }
+  }
+
+  found else fail Misfit.missing
+}
+
+// Puts `new` in place of the words in `start..end`. Only the spaces at the seams may change.
+pub fn Wording.spliced(self, start: Size, end: Size, new: Wording) -> Wording {
+  require start <= end <= @words.size
+  claim result.words == @words[..start] + new.words + @words[end..]
+
+  words = @words[..start] + new.words + @words[end..]
+  var layouts = @layouts[..start] + new.layouts + @layouts[end..]
+  for (seam, old_seam) in [(start, start), (start + new.words.size, end)] {
+    if 0 < seam < layouts.size {
+      layouts[seam].has_space_before =
+        @spacing(layouts[seam - 1].shape, layouts[seam].shape, old_seam)
+    }
+  }
+
+  Wording { words, layouts }
+}
+
+// Says whether a space goes between `left` and `right`, which now meet just before what was word
+// `at`. Words of the same shapes as the old ones keep the old spacing, however unusual it was.
+fn Wording.spacing(self, left: Shape, right: Shape, at: Size) -> Bool {
+  if not (0 < at < @layouts.size) { return needs_space(left, right, true) }
+  had_space = @layouts[at].has_space_before
+  if left == @layouts[at - 1].shape and right == @layouts[at].shape { return had_space }
+  needs_space(left, right, had_space)
+}

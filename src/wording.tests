@@ -1,0 +1,51 @@
+fn replaced(text: Str, phrase: Str, new: Str) -> Text {
+  wording = Wording(text)
+  struck = Wording(phrase)
+  at = wording.locate(struck)
+  wording.spliced(at, at + struck.words.size, Wording(new)).text()
+}
+
+test "punctuation is split off, but not from inside a word or a number" {
+  expect Wording("¿Pagar $1,500.50 a las 10:30, o no?").words
+    == ["¿", "Pagar", "$", "1,500.50", "a", "las", "10:30", ",", "o", "no", "?"]
+}
+
+test "line breaks and runs of spaces become one space" {
+  expect Wording("  Reparar\r\n   el\u{a0}camino. ").text() == "Reparar el camino."
+}
+
+test "an accent matches however it was typed" {
+  expect replaced("el an\u{303}o que viene", "año", "mes") == "el mes que viene"
+}
+
+test "a phrase has to be whole words, in exactly one place" {
+  expect replaced("pagar 1,500 o 5000", "500", "600") fails :missing
+  expect replaced("el Pozo", "pozo", "canal") fails :missing
+  expect replaced("el pozo", each("", "el pozo nuevo"), "canal") fails :missing
+  expect replaced("el pozo y el canal", "el", "un") fails :ambiguous
+  expect replaced("no no no", "no no", "sí") fails :ambiguous
+  expect replaced("el pozo y el canal", "el canal", "un canal") == "el pozo y un canal"
+}
+
+test "the spaces at a seam follow the punctuation" {
+  expect replaced("pagar $500.", "500", "600") == "pagar $600."
+  expect replaced("pagar $ 500 .", "500", "600") == "pagar $ 600 ."
+  expect replaced("pagar $500.", "$500", "la mitad") == "pagar la mitad."
+  expect replaced("maíz y frijol", "y", ",") == "maíz, frijol"
+  expect replaced("maíz, frijol", ",", "y") == "maíz y frijol"
+  expect replaced("maíz, frijol", ",", "") == "maíz frijol"
+  expect replaced("el pozo nuevo.", "nuevo", "") == "el pozo."
+  expect replaced("el pozo (muy hondo)", "muy", "") == "el pozo (hondo)"
+  expect replaced("Hoy se paga", "Hoy", "") == "se paga"
+  expect replaced(`el paraje "La Loma"`, "Loma", "Joya") == `el paraje "La Joya"`
+  expect replaced(`el paraje "La Loma" hoy`, "La", "") == `el paraje "Loma" hoy`
+  expect replaced(`el paraje "La Loma" hoy`, "Loma", "") == `el paraje "La" hoy`
+  expect replaced(`en "La Loma" hoy`, `"La Loma"`, "casa") == "en casa hoy"
+  expect replaced("en casa.", "casa", `"La Loma"`) == `en "La Loma".`
+  expect replaced("pagar $500 hoy", "$", "") == "pagar 500 hoy"
+}
+
+test "any text reads back as it was written, apart from its spaces" (text: Text) {
+  composed = unicode.nfc(text)
+  expect Wording(text).text() == unicode.words(composed).join(" ")
+}
