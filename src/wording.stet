@@ -50,6 +50,8 @@ pub fn Wording.new(text: Str) -> Wording {
   Wording { words, layouts }
 }
 
+pub fn Wording.empty() -> Wording { Wording { words: [], layouts: [] } }
+
 // Splits text that has no spaces in it.
 fn split_off_punctuation(run: Str) -> List<(Text, Shape)> {
   chars = run.char_list()
@@ -109,6 +111,11 @@ pub fn Wording.locate(self, phrase: Wording) -> Size {
 
   var found: Size? = none
   for at in 0..@words.size - length + 1 {
+    invariant if found is some(first) { first < at and is_at(@words, phrase.words, first) }
+    invariant every earlier in 0..at {
+      if is_at(@words, phrase.words, earlier) { found == earlier }
+    }
+
     if @words[at..at + length] == phrase.words {
       if found is not none { fail Misfit.ambiguous }
       found = at

@@ -1,0 +1,28 @@
+fn amended(text: Str, take change: Change, own: Str) -> Text {
+  Amendment { change, wording: Wording(own) }.applied_to(Wording(text)).text()
+}
+
+const motion = "Reparar el camino viejo."
+
+test "each kind of amendment" {
+  expect amended(motion, :strike, "viejo") == "Reparar el camino."
+  expect amended(motion, :replace(Wording("camino")), "pozo") == "Reparar el pozo viejo."
+  expect amended(motion, :insert_after(Wording("viejo")), "en mayo")
+    == "Reparar el camino viejo en mayo."
+  expect amended(motion, :insert_after(Wording("viejo")), ", hoy")
+    == "Reparar el camino viejo, hoy."
+  expect amended(motion, :insert_before(Wording("Reparar")), "Urge:") == "Urge: {motion}"
+  expect amended(motion, :add, "Habrá faena.") == "{motion} Habrá faena."
+  expect amended(motion, :substitute, "Cerrar el camino.") == "Cerrar el camino."
+}
+
+test "an amendment whose words aren't in one place doesn't fit" {
+  expect amended(motion, :strike, "nuevo") fails :missing
+  expect amended("sí o sí", :insert_after(Wording("sí")), "no") fails :ambiguous
+}
+
+test "an amendment may have lost all of its own words" {
+  expect amended(motion, :replace(Wording("viejo")), "") == "Reparar el camino."
+  expect amended(motion, each(Change.add, :insert_after(Wording("el"))), "") == motion
+  expect amended(motion, :strike, "") fails :missing
+}
