@@ -1,0 +1,157 @@
+// Reads what each mark says.
+import time { Date }
+import unicode
+import ./amendment { Amendment, Change }
+import ./majority { Call, Count, Side, Tally }
+import ./narrative
+import ./place { Place }
+import ./wording { Wording }
+
+pub data Proposal { label: Text, kind: Text, wording: Wording }
+pub data Vote { tally: Tally, is_recorded_as_passed: Bool }
+
+pub type Event =
+  | meeting(Date, Call)
+  | arrive(List<Text>)
+  | leave(List<Text>)
+  | motion(Proposal)
+  | amend(Amendment)
+  | postpone
+  | vote(Vote)
+  | withdraw
+  | resume(Text)
+
+pub data Mark { place: Place, event: Event }
+
+table Keyword | form: Str {
+  meeting     | "[meeting: 2027-01-10] or [meeting: 2027-01-10, second call]"
+  arrive      | "[arrive: NAME, NAME]"
+  leave       | "[leave: NAME, NAME]"
+  motion      | `[motion: LABEL, KIND, "WORDS"]`
+  amend       | `[amend: strike "WORDS" insert "WORDS"], or strike, insert…after, insert…before, add or substitute`
+  postpone    | "[postpone]"
+  vote        | "[vote: 7 for, 3 against, 1 abstaining, passed], or failed"
+  withdraw    | "[withdraw]"
+  resume      | "[resume: LABEL]"
+}
+
+// Reads one file of minutes. It has to begin a meeting, so that nobody is counted as present
+// because the file before it left them there.
+pub fn parse(file: Str, minutes: Str) -> List<Mark> {
+  var marks = List<Mark>()
+  for found in narrative.find_marks(file, minutes) {
+    marks.push(Mark { place: found.place, event: parse_event(found.text, found.place) })
+  }
+
+  if marks.first() is some(first) and first.event is :meeting(_, _) { return marks }
+  start = marks.first()?.place else Place { file, line: 1 }
+  fail start.mistake("the first mark has to be {Keyword.meeting.form}")
+}
+
+fn parse_event(raw: Str, place: Place) -> Event {
+  text = unicode.words(raw).join(" ")
+  if text.char_list().any(c => c.is_unsafe_to_print()) {
+    fail place.mistake("this mark has a control character in it")
+  }
+
+  (head, details) = text.cut(':')
+  keyword = Keyword.from_name(head.trim().lower_ascii()) else {
+    known = Keyword.all.map(keyword => keyword.name).join(", ")
+    fail place.mistake("a mark begins with one of {known}. For plain brackets, write \\[ and \\]")
+  }
+
+  parse_details(keyword, details else "") else fail place.mistake("expected {keyword.form}")
+}
+
+fn parse_details(keyword: Keyword, details: Str) -> Event? {
+  match keyword {
+    :meeting => parse_meeting(details)
+    :arrive => :arrive(try items(details))
+    :leave => :leave(try items(details))
+    :motion => :motion(try parse_proposal(details))
+    :amend => :amend(try parse_amendment(details))
+    :postpone => if details.is_empty() { :postpone } else { none }
+    :vote => :vote(try parse_vote(details))
+    :withdraw => if details.is_empty() { :withdraw } else { none }
+    :resume => if try items(details) is [label] { :resume(label) } else { none }
+  }
+}
+
+// Splits at commas, and returns none if an item is blank.
+fn items(details: Str) -> List<Text>? {
+  parts = details.split(',').map(part => copy part.trim())
+  if parts.any(part => part.is_empty()) { none } else { parts }
+}
+
+fn parse_meeting(details: Str) -> Event? {
+  (date, call) = details.cut(',')
+  day = try Date.parse(date.trim())
+  match (call else "first call").trim().lower_ascii() {
+    "first call" => :meeting(day, :first)
+    "second call" => :meeting(day, :second)
+    else => none
+  }
+}
+
+fn parse_wording(quotation: Str) -> Wording? {
+  wording = Wording(quotation)
+  if wording.words.is_empty() { none } else { wording }
+}
+
+fn parse_proposal(details: Str) -> Proposal? {
+  outline = try narrative.outline(details)
+  [quotation] = outline.quotations else return none
+  [label, kind, `"`] = try items(outline.frame) else return none
+  Proposal { label, kind, wording: try parse_wording(quotation) }
+}
+
+fn parse_amendment(details: Str) -> Amendment? {
+  outline = try narrative.outline(details)
+  var quoted = List<Wording>()
+  for quotation in outline.quotations { quoted.push(try parse_wording(quotation)) }
+
+  frame = outline.frame.lower_ascii().replace(",", " ").words().list().join(" ")
+  match frame {
+    `strike "` => Amendment { change: :strike, wording: quoted[0] }
+    `strike " insert "` | `strike " and insert "` => Amendment {
+      change: :replace(quoted[0]),
+      wording: quoted[1],
+    }
+    `insert " after "` => Amendment { change: :insert_after(quoted[1]), wording: quoted[0] }
+    `insert " before "` => Amendment { change: :insert_before(quoted[1]), wording: quoted[0] }
+    `add "` => Amendment { change: :add, wording: quoted[0] }
+    `substitute "` => Amendment { change: :substitute, wording: quoted[0] }
+    else => none
+  }
+}
+
+fn parse_vote(details: Str) -> Vote? {
+  parts = try items(details.lower_ascii())
+  [in_favor, against, .., recorded] = parts else return none
+  if recorded is not "passed" | "failed" { return none }
+
+  var tally = Tally {
+    in_favor: try count(in_favor, " for"),
+    against: try count(against, " against"),
+  }
+
+  var extras = parts[2..parts.size - 1]
+  if extras.first() is some(first) and count(first, " abstaining") is some(abstaining) {
+    tally.abstaining = abstaining
+    extras = extras[1..]
+  }
+
+  match extras {
+    [] => {}
+    ["casting vote for"] => tally.casting = :in_favor
+    ["casting vote against"] => tally.casting = :against
+    else => return none
+  }
+
+  Vote { tally, is_recorded_as_passed: recorded == "passed" }
+}
+
+fn count(part: Str, suffix: Str) -> Count? {
+  digits = try part.strip_suffix(suffix)
+  Count.of(try digits.parse_digits(10))
+}

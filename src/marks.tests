@@ -1,0 +1,85 @@
+fn event(text: Str) -> Event { parse_event(text, Place { file: "acta", line: 1 }) }
+
+fn refusal(minutes: Str) -> Text {
+  _ = parse("acta", minutes) catch e { return "{e.place}: {e.message}" }
+  "accepted"
+}
+
+test "meetings, attendance and procedure" {
+  day = Date.parse("2027-01-10") else panic("it's a date")
+  expect event("meeting: 2027-01-10") == :meeting(day, :first)
+  expect event("Meeting : 2027-01-10,\n  Second call ") == :meeting(day, :second)
+  expect event("arrive: Ana\nPérez, Beto") == :arrive(["Ana Pérez", "Beto"])
+  expect event("leave: Beto") == :leave(["Beto"])
+  expect event("postpone") == :postpone
+  expect event("withdraw") == :withdraw
+  expect event("resume: 2027/4") == :resume("2027/4")
+}
+
+test "a motion keeps the commas and colons in its wording" {
+  expect event("motion: M1, uso común, “Cercar: hoy, no mañana.”") == :motion(Proposal {
+    label: "M1",
+    kind: "uso común",
+    wording: Wording("Cercar: hoy, no mañana."),
+  })
+}
+
+test "each form of amendment" {
+  (text, change) = each(
+    (`strike "A"`, Change.strike),
+    (`strike "B" insert "A"`, Change.replace(Wording("B"))),
+    (`Strike «B», and insert «A»`, Change.replace(Wording("B"))),
+    (`insert "A" after "B"`, Change.insert_after(Wording("B"))),
+    (`insert "A" before "B"`, Change.insert_before(Wording("B"))),
+    (`add "A"`, Change.add),
+    (`substitute "A"`, Change.substitute),
+  )
+
+  expect event("amend: {text}") == :amend(Amendment { change, wording: Wording("A") })
+}
+
+test "a vote reads back as it was written" (tally: Tally, is_recorded_as_passed: Bool) {
+  var text = "vote: {tally.in_favor} for, {tally.against} against"
+  if tally.abstaining > 0 { text.add(", {tally.abstaining} abstaining") }
+  if tally.casting is some(side) {
+    text.add(if side is :in_favor { ", casting vote for" } else { ", casting vote against" })
+  }
+
+  text.add(if is_recorded_as_passed { ", passed" } else { ", failed" })
+  expect event(text) == :vote(Vote { tally, is_recorded_as_passed })
+}
+
+test "a mark that isn't in its form is refused" {
+  mark = each(
+    "meeting: 2027-02-30",
+    "meeting: 2027-01-10, third call",
+    "arrive",
+    "leave: Ana,, Beto",
+    `motion: M1, "Cercar"`,
+    `motion: M1, ordinary, " "`,
+    `motion: M1, ordinary, "Cercar "La Loma" hoy"`,
+    `motion: M1, ordinary, "Cercar`,
+    `amend: insert "A"`,
+    `amend: strike ""`,
+    "postpone: M1",
+    "withdraw: M1",
+    "resume: M1, M2",
+    "vote: 7 for, 3 against",
+    "vote: 7 for, passed",
+    "vote: 3 against, 7 for, passed",
+    "vote: 1,200 for, 3 against, passed",
+    "vote: 7 for, -3 against, passed",
+    "vote: 7 for, 3 against, 1 abstaining, 2 abstaining, passed",
+    "vote: 99999999999999999999 for, 0 against, passed",
+  )
+
+  expect refusal("[meeting: 2027-01-10]\n[{mark}]")
+    .starts_with("acta:2: expected [{mark.cut(':').0}")
+}
+
+test "other slips" {
+  expect refusal("[vot: 1 for, 0 against, passed]").starts_with("acta:1: a mark begins with one of")
+  expect refusal("[arrive: A\u{1b}na]") == "acta:1: this mark has a control character in it"
+  expect refusal("\n[arrive: Ana]").starts_with("acta:2: the first mark has to be [meeting")
+  expect refusal("").starts_with("acta:1: the first mark has to be [meeting")
+}
