@@ -1,0 +1,26 @@
+// A vote as it was taken, and what is wrong with it.
+import ./majority { Outcome, Room, Rule, Tally, is_overcounted, is_quorate, passes }
+
+pub data Poll { rule: Rule, room: Room, tally: Tally, is_recorded_as_passed: Bool }
+
+pub type Fault = too_many_ballots | no_quorum | stray_casting_vote | disagrees_with_record
+
+pub fn Poll.outcome(self) -> Outcome { @rule.outcome(@room, @tally) }
+
+// Each fault is tested by itself, so that one never hides another.
+pub fn Poll.faults(self) -> List<Fault> {
+  claim result.has(:too_many_ballots) == is_overcounted(@tally, @room.present)
+  claim result.has(:no_quorum) == not is_quorate(@rule, @room)
+  claim result.has(:disagrees_with_record)
+    == (@is_recorded_as_passed != passes(@rule, @room, @tally))
+
+  var faults = List<Fault>()
+  if @tally.ballots() > @room.present { faults.push(:too_many_ballots) }
+  if @room.present < @rule.members_needed(@room) { faults.push(:no_quorum) }
+  if @tally.casting is not none and not @rule.allows_casting_vote(@tally) {
+    faults.push(:stray_casting_vote)
+  }
+
+  if @is_recorded_as_passed != (@outcome() is :passed) { faults.push(:disagrees_with_record) }
+  faults
+}
