@@ -56,7 +56,8 @@ pub fn Business.move_amendment(edit self, take amendment: Amendment) {
 
 pub fn Business.move_postponement(edit self) { @is_postponement_pending = true }
 
-pub fn Business.vote(edit self, poll: Poll, stamp: Stamp) {
+// If the vote was on an amendment that doesn't fit the wording beneath it, this returns why.
+pub fn Business.vote(edit self, poll: Poll, stamp: Stamp) -> Misfit? {
   require @status is :pending
   spec has_passed = passes(poll.rule, poll.room, poll.tally)
   spec is_on_motion = not old @is_postponement_pending and (old @motion).amendments.size == 0
@@ -82,6 +83,7 @@ pub fn Business.vote(edit self, poll: Poll, stamp: Stamp) {
   }
 
   @history.push(Entry { stamp, step: :voted(question, poll, misfit) })
+  misfit
 }
 
 pub fn Business.withdraw(edit self, stamp: Stamp) {

@@ -26,7 +26,10 @@ fn Business.count(edit self, in_favor: u8, is_recorded_as_passed: Bool) {
   }
 
   room = Room { members: 9, present: 9, call: :first }
-  @vote(Poll { rule, room, tally: Tally { in_favor, against: 3 }, is_recorded_as_passed }, stamp())
+  _ = @vote(
+    Poll { rule, room, tally: Tally { in_favor, against: 3 }, is_recorded_as_passed },
+    stamp(),
+  )
 }
 
 test "the count decides a motion, whatever was recorded" (recorded: Bool) {

@@ -1,0 +1,159 @@
+// Follows the marks in order, keeping track of who is present and which question is pending.
+import time { Date }
+import ./business { Business, Question, Stamp }
+import ./bylaws { Bylaws }
+import ./majority { Call, Room, Rule }
+import ./marks { Mark, Proposal, Vote }
+import ./place { Place }
+import ./poll { Fault, Poll }
+import ./roll { NameKey, Roll, Slip }
+import ./wording { Misfit }
+
+pub data Subject { label: Text, question: Question }
+
+pub type Concern = attendance(Text, Slip) | count(Subject, Poll, Fault) | wording(Subject, Misfit)
+
+// Something that the secretary should check. Unlike a Mistake, it doesn't stop the register.
+pub data Flag { place: Place, concern: Concern }
+
+data Meeting { date: Date, call: Call }
+
+pub type Assembly {
+  rules: Map<NameKey, Rule>,
+  pub readonly roll: Roll,
+  meeting: Meeting? = none,
+  pub readonly motions: List<Business> = [],  // in the order that they were moved
+  positions: Map<NameKey, Size> = Map(),      // of each label in `motions`
+  floor: Size? = none,                        // the position of the motion that is being discussed
+  pub readonly flags: List<Flag> = [],
+}
+  claim if @floor is some(at) { at < @motions.size and @motions[at].status is :pending }
+
+pub fn Assembly.new(bylaws: Bylaws) -> Assembly {
+  Assembly { rules: bylaws.rules, roll: bylaws.roll }
+}
+
+pub fn Assembly.pending(self) -> read Business? { @motions[try @floor] }
+
+pub fn Assembly.follow(edit self, mark: Mark) {
+  place = mark.place
+  match mark.event {
+    :meeting(date, call) => @open_meeting(Meeting { date, call }, place)
+    :arrive(names) => for name in names { @note(name, @roll.arrive(NameKey(name)), place) }
+    :leave(names) => for name in names { @note(name, @roll.leave(NameKey(name)), place) }
+    :motion(proposal) => @move(proposal, place)
+    :amend(amendment) => @motions[@open_to_motions("amend", place)].move_amendment(amendment)
+    :postpone => @motions[@open_to_motions("postpone", place)].move_postponement()
+    :vote(vote) => @vote(vote, place)
+    :withdraw => @withdraw(place)
+    :resume(label) => @resume(label, place)
+  }
+}
+
+fn Assembly.current_meeting(self) -> Meeting {
+  @meeting else panic("each file of minutes begins with a meeting")
+}
+
+fn Assembly.stamp(self, place: Place) -> Stamp { Stamp { date: @current_meeting().date, place } }
+
+fn Assembly.open_meeting(edit self, meeting: Meeting, place: Place) {
+  if @meeting is some(last) and meeting.date < last.date {
+    fail place.mistake("this meeting is earlier than the one before it, on {last.date}")
+  }
+
+  if @floor.take() is some(at) { @motions[at].leave_unfinished(@stamp(place)) }
+  @meeting = meeting
+  @roll.empty_the_room()
+}
+
+fn Assembly.note(edit self, name: Str, slip: Slip?, place: Place) {
+  if slip is some(reason) {
+    @flags.push(Flag { place, concern: :attendance(name, reason) })
+  }
+}
+
+fn Assembly.rule_for(self, kind: Str, place: Place) -> Rule {
+  @rules.get(NameKey(kind)) else fail place.mistake("the rules have no \"kind: {kind}\"")
+}
+
+fn Assembly.check_floor_is_free(self, place: Place) {
+  if @pending() is some(business) {
+    fail place.mistake(
+      "{business.proposal.label} is still pending. Is a vote or a withdrawal missing?"
+    )
+  }
+}
+
+fn Assembly.on_floor(self, action: Str, place: Place) -> Size {
+  @floor else fail place.mistake("there is no pending question to {action}")
+}
+
+// A motion to postpone has to be settled before anything else is moved.
+fn Assembly.open_to_motions(self, action: Str, place: Place) -> Size {
+  at = @on_floor(action, place)
+  if @motions[at].is_postponement_pending {
+    fail place.mistake("the postponement of {@motions[at].proposal.label} is still pending")
+  }
+
+  at
+}
+
+fn Assembly.move(edit self, proposal: Proposal, place: Place) {
+  @check_floor_is_free(place)
+  _ = @rule_for(proposal.kind, place)
+  label = NameKey(proposal.label)
+  if @positions.has(label) {
+    fail place.mistake("there is already a motion {proposal.label}")
+  }
+
+  at = @motions.size
+  @motions.push(Business(proposal, @stamp(place)))
+  @positions[label] = at
+  @floor = at
+}
+
+fn Assembly.resume(edit self, label: Str, place: Place) {
+  @check_floor_is_free(place)
+  at = @positions.get(NameKey(label)) else fail place.mistake("there is no motion {label}")
+  status = @motions[at].status
+  if status.is_final {
+    fail place.mistake("{label} can't return, since it is {status.name}")
+  }
+
+  @motions[at].resume(@stamp(place))
+  @floor = at
+}
+
+fn Assembly.withdraw(edit self, place: Place) {
+  at = @on_floor("withdraw", place)
+  @motions[at].withdraw(@stamp(place))
+  if @motions[at].status is not :pending { @floor = none }
+}
+
+fn Assembly.vote(edit self, vote: Vote, place: Place) {
+  at = @on_floor("vote on", place)
+  subject = Subject { label: @motions[at].proposal.label, question: @motions[at].question() }
+  kind = match subject.question {
+    :motion => @motions[at].proposal.kind
+    :amendment(_) => "amendment"
+    :postponement => "postponement"
+  }
+
+  poll = Poll {
+    rule: @rule_for(kind, place),
+    room: Room {
+      members: @roll.members.size,
+      present: @roll.present.size,
+      call: @current_meeting().call,
+    },
+    tally: vote.tally,
+    is_recorded_as_passed: vote.is_recorded_as_passed,
+  }
+
+  @flags.append(poll.faults().map(fault => Flag { place, concern: :count(subject, poll, fault) }))
+  if @motions[at].vote(poll, @stamp(place)) is some(misfit) {
+    @flags.push(Flag { place, concern: :wording(subject, misfit) })
+  }
+
+  if @motions[at].status is not :pending { @floor = none }
+}

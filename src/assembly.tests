@@ -1,0 +1,125 @@
+import ./bylaws
+import ./marks
+
+const rules = """
+  member: Ana
+  member: Beto
+  member: Chela
+  member: Darío
+  member: Eva
+  guest: Lic. Soto
+
+  kind: ordinary
+  quorum: more than 1/2
+  second call quorum: none
+  majority: more than 1/2 of votes cast
+
+  kind: land
+  quorum: at least 3/4
+  majority: at least 2/3 of members present
+
+  kind: amendment
+  quorum: more than 1/2
+  majority: more than 1/2 of members present
+
+  kind: postponement
+  quorum: none
+  majority: more than 1/2 of votes cast
+  """
+
+const opening = "[meeting: 2027-01-10] [arrive: Ana, Beto, Chela, Darío, Eva, Lic. Soto]\n"
+const fee = `[motion: M1, ordinary, "Pagar $500."]`
+
+fn after(minutes: Str) -> Assembly {
+  var assembly = Assembly(bylaws.parse("rules", rules))
+  for mark in marks.parse("acta", opening + minutes) { assembly.follow(mark) }
+  assembly
+}
+
+// Gives each motion's status and wording, and then the flags.
+fn summary(minutes: Str) -> Text {
+  assembly = after(minutes) catch e { return "refused: {e.message}" }
+  motions =
+    assembly.motions.map(business => "{business.status.name} {business.motion.wording.text()}")
+  flags = assembly.flags.map(flag => match flag.concern {
+    :attendance(name, slip) => "{name} {slip.name}"
+    :count(subject, _, fault) => "{subject.label} {fault.name}"
+    :wording(subject, misfit) => "{subject.label} {misfit.name}"
+  })
+
+  (motions + flags).join(" | ")
+}
+
+test "each kind of question is tested against its own rule" {
+  vote = "[vote: 2 for, 1 against, passed]"
+  expect summary(fee + vote) == "adopted Pagar $500."
+  expect summary(`[motion: M1, Land, "Cercar."]` + vote)
+    == "rejected Cercar. | M1 disagrees_with_record"
+  expect summary(fee + `[amend: add "Hoy."]` + vote)
+    == "pending Pagar $500. | M1 disagrees_with_record"
+  expect summary(fee + "[postpone]" + vote) == "postponed Pagar $500."
+}
+
+test "ballots are compared with the members who are there at the vote" {
+  vote = "[vote: 5 for, 0 against, passed]"
+  void = "void Pagar $500. | M1 too_many_ballots | M1 disagrees_with_record"
+  expect summary(fee + "[leave: Eva]" + vote) == void
+  expect summary("[leave: Eva]" + fee + "[arrive: Eva]" + vote) == "adopted Pagar $500."
+  expect summary(fee + "[vote: 6 for, 0 against, passed]") == void
+}
+
+test "slips in the attendance are flagged" {
+  expect summary("[arrive: Ana, Zoe] [leave: Eva, Eva]")
+    == "Ana already_present | Zoe not_on_roll | Eva not_present"
+}
+
+test "each meeting begins with an empty room, and has its own call" {
+  rest = "[arrive: Ana] {fee} [vote: 1 for, 0 against, passed]"
+  expect summary("[meeting: 2027-01-20, second call]" + rest) == "adopted Pagar $500."
+  expect summary("[meeting: 2027-01-20]" + rest)
+    == "void Pagar $500. | M1 no_quorum | M1 disagrees_with_record"
+}
+
+test "a postponed motion returns after other business, with its amendment" {
+  yes = "[vote: 3 for, 0 against, passed]"
+  expect summary(
+    fee
+      + `[amend: strike "500" insert "300"] [postpone]`
+      + yes
+      + `[motion: M2, ordinary, "Cercar."]`
+      + yes
+      + "[meeting: 2027-02-07] [arrive: Ana, Beto, Eva] [resume: m1]"
+      + yes
+      + yes
+  ) == "adopted Pagar $300. | adopted Cercar."
+}
+
+test "a motion that its meeting left pending waits to be resumed" {
+  expect summary(fee + "[meeting: 2027-02-07]") == "unfinished Pagar $500."
+  expect summary(fee + "[meeting: 2027-02-07] [resume: M1] [withdraw]") == "withdrawn Pagar $500."
+}
+
+test "an amendment that doesn't fit is flagged" {
+  expect summary(fee + `[amend: strike "50"] [vote: 5 for, 0 against, passed]`)
+    == "pending Pagar $500. | M1 missing"
+}
+
+test "marks that can't be followed are refused" {
+  (minutes, message) = each(
+    ("[vote: 1 for, 0 against, passed]", "there is no pending question to vote on"),
+    (`[amend: add "Hoy."]`, "there is no pending question to amend"),
+    ("[postpone]", "there is no pending question to postpone"),
+    ("[withdraw]", "there is no pending question to withdraw"),
+    ("[resume: M9]", "there is no motion M9"),
+    ("[meeting: 2027-01-09]", "this meeting is earlier than the one before it, on 2027-01-10"),
+    (`[motion: M1, water, "Regar."]`, `the rules have no "kind: water"`),
+    ("{fee}{fee}", "M1 is still pending. Is a vote or a withdrawal missing?"),
+    ("{fee}[resume: M1]", "M1 is still pending. Is a vote or a withdrawal missing?"),
+    ("{fee}[withdraw]{fee}", "there is already a motion M1"),
+    ("{fee}[withdraw][resume: M1]", "M1 can't return, since it is withdrawn"),
+    ("{fee}[postpone][postpone]", "the postponement of M1 is still pending"),
+    ("{fee}[postpone][amend: add “Hoy.”]", "the postponement of M1 is still pending"),
+  )
+
+  expect summary(minutes) == "refused: {message}"
+}
