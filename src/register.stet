@@ -1,0 +1,170 @@
+// Writes the register of decisions, and the flags below it.
+import ./amendment { Amendment }
+import ./assembly { Assembly, Concern, Subject }
+import ./business { Business, Question, Step }
+import ./majority { Share }
+import ./motion { Numbered }
+import ./poll { Fault, Poll }
+import ./wording { Misfit, Wording }
+
+pub fn write(assembly: Assembly) -> Text {
+  in_doubt = Set.of(assembly.flags.filter_map(flag => motion_of(flag.concern)))
+  var text = "REGISTER OF DECISIONS\n"
+  if assembly.motions.is_empty() { text.add("\nNo motions.\n") }
+  for business in assembly.motions {
+    text.add("\n{entry(business, in_doubt.has(business.proposal.label))}")
+  }
+
+  text.add(if assembly.flags.is_empty() { "\nNo flags.\n" } else { "\nFLAGS\n\n" })
+  for flag in assembly.flags { text.add("{flag.place}: {describe_concern(flag.concern)}\n") }
+  text
+}
+
+fn motion_of(concern: Concern) -> Text? {
+  match concern {
+    :attendance(_, _) => none
+    :count(subject, _, _) | :wording(subject, _) => subject.label
+  }
+}
+
+fn entry(business: Business, is_in_doubt: Bool) -> Text {
+  proposal = business.proposal
+  latest = business.history.last() else panic("a history begins when its motion is moved")
+  var text = "{proposal.label} ({proposal.kind}): {business.status.name.upper_ascii()} on {latest.stamp.date}"
+  text.add(if is_in_doubt { ", IN DOUBT (see the flags)\n" } else { "\n" })
+
+  wording = business.motion.wording
+  text.add("  Wording:  {quoted(wording)}\n")
+  if wording != proposal.wording { text.add("  As moved: {quoted(proposal.wording)}\n") }
+  for waiting in business.motion.amendments {
+    text.add("  Waiting:  {describe_amendment(waiting)}\n")
+  }
+
+  if business.is_postponement_pending { text.add("  Waiting:  the postponement\n") }
+
+  for past in business.history {
+    text.add("  {past.stamp.date} {past.stamp.place}: {describe_step(past.step)}\n")
+  }
+
+  text
+}
+
+// The wording is never wrapped, so that it can be copied exactly.
+fn quoted(wording: Wording) -> Text { "“{wording.text()}”" }
+
+fn describe_change(amendment: Amendment) -> Text {
+  own = quoted(amendment.wording)
+  match amendment.change {
+    :strike => "strike {own}"
+    :replace(phrase) => "strike {quoted(phrase)} and insert {own}"
+    :insert_after(phrase) => "insert {own} after {quoted(phrase)}"
+    :insert_before(phrase) => "insert {own} before {quoted(phrase)}"
+    :add => "add {own}"
+    :substitute => "substitute {own}"
+  }
+}
+
+fn describe_amendment(numbered: Numbered) -> Text {
+  parent = if numbered.parent is some(number) { " to amendment {number}" } else { "" }
+  "amendment {numbered.number}{parent} ({describe_change(numbered.amendment)})"
+}
+
+fn describe_question(question: Question) -> Text {
+  match question {
+    :motion => "the motion"
+    :amendment(numbered) => describe_amendment(numbered)
+    :postponement => "the postponement"
+  }
+}
+
+fn describe_step(step: Step) -> Text {
+  match step {
+    :moved => "moved"
+    :voted(question, poll, misfit) => "{describe_question(question)} {describe_result(question, poll, misfit)}\n      {describe_count(poll)}"
+    :withdrawn(question) => "{describe_question(question)} was withdrawn"
+    :left_unfinished => "still pending when the next meeting opened"
+    :resumed => "resumed"
+  }
+}
+
+fn recorded(poll: Poll) -> Str {
+  if poll.is_recorded_as_passed { "passed" } else { "failed" }
+}
+
+fn counted(poll: Poll) -> Str {
+  match poll.outcome() {
+    :passed => "passed"
+    :failed => "failed"
+    :void => "had a void vote"
+  }
+}
+
+fn describe_result(question: Question, poll: Poll, misfit: Misfit?) -> Text {
+  var text = copy counted(poll)
+  if counted(poll) != recorded(poll) {
+    verb = if question is :postponement { "is taken as recorded:" } else { "was recorded as" }
+    text.add(", but {verb} {recorded(poll)}")
+  }
+
+  if misfit is not none {
+    text.add(", and doesn't fit the wording, which is unchanged")
+  }
+
+  text
+}
+
+fn describe_share(share: Share) -> Text {
+  "{if share.is_strict { "more than" } else { "at least" }} {share.numerator}/{share.denominator}"
+}
+
+fn describe_count(poll: Poll) -> Text {
+  tally = poll.tally
+  var text = "{tally.in_favor} for, {tally.against} against, {tally.abstaining} abstaining"
+  if tally.casting is some(side) {
+    text.add(if side is :in_favor { ", casting vote for" } else { ", casting vote against" })
+  }
+
+  text.add("; {poll.room.present} of {poll.room.members} present")
+  if poll.outcome() is not :void {
+    needed = poll.rule.votes_needed(poll.room, tally)
+    text.add("; needed {needed} ({describe_share(poll.rule.majority)} of {poll.rule.base.phrase})")
+  }
+
+  text
+}
+
+fn describe_subject(subject: Subject) -> Text {
+  match subject.question {
+    :motion => subject.label
+    :amendment(numbered) => "amendment {numbered.number} of {subject.label}"
+    :postponement => "the postponement of {subject.label}"
+  }
+}
+
+fn describe_fault(fault: Fault, poll: Poll) -> Text {
+  present = poll.room.present.with_noun("member", "members")
+  match fault {
+    :too_many_ballots => "more ballots ({poll.tally.ballots()}) than the {present} present"
+    :no_quorum =>
+      "no quorum, with {present} present and {poll.rule.members_needed(poll.room)} needed"
+    :stray_casting_vote => if poll.rule.has_casting_vote {
+      "the casting vote is ignored, since there was no tie to break"
+    } else {
+      "the casting vote is ignored, since the rule doesn't give one"
+    }
+    :disagrees_with_record =>
+      "recorded as {recorded(poll)}, but it {counted(poll)}: {describe_count(poll)}"
+  }
+}
+
+fn describe_concern(concern: Concern) -> Text {
+  match concern {
+    :attendance(name, :not_on_roll) => "{name} is neither a member nor a guest, and isn't counted"
+    :attendance(name, :already_present) => "{name} arrives, but was already present"
+    :attendance(name, :not_present) => "{name} leaves, but wasn't present"
+    :count(subject, poll, fault) => "{describe_subject(subject)}: {describe_fault(fault, poll)}"
+    :wording(subject, :missing) =>
+      "{describe_subject(subject)}: the words that it names aren't in the wording beneath it"
+    :wording(subject, :ambiguous) => "{describe_subject(subject)}: the words that it names are in more than one place, so quote more of them"
+  }
+}
