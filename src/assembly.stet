@@ -1,9 +1,11 @@
 // Follows the marks in order, keeping track of who is present and which question is pending.
 import time { Date }
+import ./amendment { amends, fits }
 import ./business { Business, Question, Stamp }
 import ./bylaws { Bylaws }
-import ./majority { Call, Room, Rule }
+import ./majority { Call, Room, Rule, Tally, is_overcounted, passes }
 import ./marks { Mark, Proposal, Vote }
+import ./motion { reads_the_same }
 import ./place { Place }
 import ./poll { Fault, Poll }
 import ./roll { NameKey, Roll, Slip }
@@ -35,7 +37,75 @@ pub fn Assembly.new(bylaws: Bylaws) -> Assembly {
 
 pub fn Assembly.pending(self) -> read Business? { @motions[try @floor] }
 
+// Says that this count would pass the pending question, by the rule for its kind.
+spec fn Assembly.would_pass(self, tally: Tally) -> Bool {
+  at = @floor else return false
+  business = @motions.get(at) else return false
+  call = @meeting?.call else return false
+  kind = if business.is_postponement_pending {
+    NameKey("postponement")
+  } else if business.motion.amendments.size > 0 {
+    NameKey("amendment")
+  } else {
+    NameKey(business.proposal.kind)
+  }
+
+  rule = @rules.get(kind) else return false
+  passes(rule, Room { members: @roll.members.size, present: @roll.present.size, call }, tally)
+}
+
+// Says what passing its pending question does to a motion.
+spec fn takes_effect(was: Business, now: Business) -> Bool {
+  if was.is_postponement_pending { return identical(was.motion, now.motion) }
+  last = was.motion.amendments.last()
+    else return identical(was.motion, now.motion) and now.status is :adopted
+  level = was.motion.amendments.size - 1
+  if now.motion.amendments.size != level or now.status is not :pending { return false }
+  beneath = was.motion.wording_at(level).words
+  if not fits(last.amendment, beneath) { return reads_the_same(was.motion, now.motion) }
+  amends(last.amendment, beneath, now.motion.wording_at(level).words)
+}
+
+spec fn is_flagged(flags: [Flag], place: Place, fault: Fault) -> Bool {
+  any flag in flags {
+    flag.place == place and flag.concern is :count(_, _, found) and found == fault
+  }
+}
+
 pub fn Assembly.follow(edit self, mark: Mark) {
+  spec earlier = old self
+  spec has_passed = mark.event is :vote(vote) and earlier.would_pass(vote.tally)
+  claim earlier.motions.size <= @motions.size
+  claim every at, was in earlier.motions {
+    // No wording changes, and nothing is adopted, except by a vote that passed.
+    if not has_passed {
+      reads_the_same(was.motion, @motions[at].motion)
+        and (@motions[at].status is :adopted) == (was.status is :adopted)
+    }
+  }
+
+  claim if succeeds and has_passed and earlier.floor is some(at) {
+    takes_effect(earlier.motions[at], @motions[at])
+  }
+
+  // A motion that was set aside stays as it was left, and a decided one is never touched.
+  claim every at, was in earlier.motions {
+    (was.status is :pending or identical(was.motion, @motions[at].motion))
+      and (not was.status.is_final or identical(was, @motions[at]))
+  }
+
+  // Too many ballots, and a record that the count doesn't bear out, are always flagged.
+  claim if succeeds and mark.event is :vote(vote) {
+    (not is_overcounted(vote.tally, earlier.roll.present.size)
+        or is_flagged(@flags, mark.place, :too_many_ballots))
+      and (vote.is_recorded_as_passed == has_passed
+        or is_flagged(@flags, mark.place, :disagrees_with_record))
+  }
+
+  // No flag is ever taken back.
+  claim earlier.flags.size <= @flags.size
+    and every at, flag in earlier.flags { identical(flag, @flags[at]) }
+
   place = mark.place
   match mark.event {
     :meeting(date, call) => @open_meeting(Meeting { date, call }, place)
