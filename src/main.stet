@@ -16,6 +16,7 @@ import ./register
 data Options {
   rules: cli.File,  // the roll, and the rule for each kind of question
   minutes: Files,   // the minutes, oldest first
+  trace: Bool,      // first show what is pending after each mark
 }
 
 type Files = List<cli.File> where it.size > 0
@@ -30,7 +31,12 @@ fn name_of(file: cli.File) -> Text { printf.replace_control_chars(file.text()) }
 fn follow_minutes(options: Options) -> Assembly {
   var assembly = Assembly(bylaws.parse(name_of(options.rules), read(options.rules)))
   for file in options.minutes {
-    for mark in marks.parse(name_of(file), read(file)) { assembly.follow(mark) }
+    for mark in marks.parse(name_of(file), read(file)) {
+      assembly.follow(mark)
+      if options.trace {
+        Console.print("{mark.place}: {register.describe_floor(assembly)}")
+      }
+    }
   }
 
   assembly

@@ -54,6 +54,38 @@ test "a refused file gives its place, and no register" with scenarios {
   })
 }
 
+test "a trace shows what was pending, up to a mark that can't be followed" with scenarios {
+  minutes = """
+    [meeting: 2027-01-10, second call]
+    [arrive: Ana Pérez]
+    [motion: M1, ordinary, "Pagar $500."]
+    [amend: strike "500" insert "300"]
+    [amend: add "al mes"]
+    [vote: 1 for, 0 against, passed]
+    [vote: 1 for, 0 against, passed]
+    [postpone]
+    [resume: M1]
+    """
+
+  stdout = """
+    acta:1: 0 present; nothing is pending
+    acta:2: 1 present; nothing is pending
+    acta:3: 1 present; pending: M1 “Pagar $500.”
+    acta:4: 1 present; pending: amendment 1 (strike “500” and insert “300”) of M1 “Pagar $500.”
+    acta:5: 1 present; pending: amendment 2 to amendment 1 (add “al mes”) of M1 “Pagar $500.”
+    acta:6: 1 present; pending: amendment 1 (strike “500” and insert “300 al mes”) of M1 “Pagar $500.”
+    acta:7: 1 present; pending: M1 “Pagar $300 al mes.”
+    acta:8: 1 present; pending: the postponement of M1 “Pagar $300 al mes.”
+
+    """
+
+  with_tool(() => {
+    write_file("acta", minutes)
+    refused = refusal("acta:9: M1 is still pending. Is a vote or a withdrawal missing?")
+    expect run_command("--trace rules.txt acta") == CommandResult { ..refused, stdout }
+  })
+}
+
 test "a reader that goes away ends the tool with 141" with scenarios {
   with_tool(() => {
     process = start_command("rules.txt enero.txt")

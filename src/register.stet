@@ -20,6 +20,16 @@ pub fn write(assembly: Assembly) -> Text {
   text
 }
 
+// Says how many are present, which question is pending, and what its motion says so far.
+pub fn describe_floor(assembly: Assembly) -> Text {
+  present = "{assembly.roll.present.size} present"
+  business = assembly.pending() else return "{present}; nothing is pending"
+  motion = "{business.proposal.label} {quoted(business.motion.wording)}"
+  question = business.question()
+  if question is :motion { return "{present}; pending: {motion}" }
+  "{present}; pending: {describe_question(question)} of {motion}"
+}
+
 fn motion_of(concern: Concern) -> Text? {
   match concern {
     :attendance(_, _) => none
