@@ -34,5 +34,5 @@ M3 (ordinary): VOID on 2027-02-07, IN DOUBT (see the flags)
 FLAGS
 
 febrero.txt:7: M2: recorded as passed, but it failed: 5 for, 3 against, 0 abstaining; 8 of 12 present; needed 6 (at least 2/3 of members present)
-febrero.txt:11: M3: more ballots (8) than the 7 members present
+febrero.txt:11: M3: more ballots (8) than members present (7)
 febrero.txt:11: M3: recorded as passed, but it had a void vote: 6 for, 2 against, 0 abstaining; 7 of 12 present

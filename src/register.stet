@@ -152,9 +152,9 @@ fn describe_subject(subject: Subject) -> Text {
 }
 
 fn describe_fault(fault: Fault, poll: Poll) -> Text {
-  present = poll.room.present.with_noun("member", "members")
+  present = poll.room.present
   match fault {
-    :too_many_ballots => "more ballots ({poll.tally.ballots()}) than the {present} present"
+    :too_many_ballots => "more ballots ({poll.tally.ballots()}) than members present ({present})"
     :no_quorum =>
       "no quorum, with {present} present and {poll.rule.members_needed(poll.room)} needed"
     :stray_casting_vote => if poll.rule.has_casting_vote {

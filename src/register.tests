@@ -62,7 +62,7 @@ test "the steps and the flags that the example doesn't have" {
     acta:5: amendment 2 of M1: the casting vote is ignored, since the rule doesn't give one
     acta:5: amendment 2 of M1: the words that it names aren't in the wording beneath it
     acta:7: the postponement of M1: recorded as passed, but it failed: 0 for, 2 against, 0 abstaining; 2 of 12 present; needed 2 (more than 1/2 of votes cast)
-    acta:8: M2: no quorum, with 2 members present and 7 needed
+    acta:8: M2: no quorum, with 2 present and 7 needed
 
     """
 }
