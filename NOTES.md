@@ -5,7 +5,8 @@
   vote, and to track the wording by the assembly's rules. So the count stands, and the motion is
   marked as in doubt. A postponement is the exception: the minutes go on as the meeting did, so the
   recorded outcome is followed, and the vote is flagged all the same.
-- **Can a vote with too many ballots, or with no quorum, pass anything?** Here it can't. It is void.
+- **Can a vote with too many ballots, or with no quorum, pass anything?** Here it can't. It is void,
+  though a postponement is still followed as recorded.
 - **Should the marks and the register be in Spanish?** The spec is in English, and so are they. The
   narrative, the names, the kinds of question and the wording can be in any language.
 - **What if the roll or the rules change between meetings?** One run has one roll and one set of
@@ -21,3 +22,26 @@
 5. A vote that disagrees with its recorded outcome is always flagged.
 6. A postponed proposal returns just as it was left, and a decided one never changes again.
 7. Only members on the roll count as present, and each counts once.
+
+## Other rules that a user would notice
+- Every vote closes its question, even a void one. If a vote was taken again, mark only the count
+  that stood, or move the question again.
+- A void vote that was recorded as passed gets two flags: why it's void, and the disagreement.
+- A label names one motion across all the files of a run. A motion's amendments are numbered from 1.
+- Names, labels and kinds are compared without regard to case or spacing, but accents count. A name
+  can't have a comma or a `#` in it.
+- A proxy is marked as the arrival of the member whom they stand for.
+- A casting vote for adds one vote to that side, which must then still reach the majority. A casting
+  vote against defeats the question. Neither counts as a ballot. 0 to 0 is no tie.
+- In a wording, each run of spaces and line breaks becomes one space, and accents are composed
+  (NFC). Where an amendment joins words, the space between them follows the punctuation.
+- `. , : / - '` between two letters or digits are part of the word, so "500" isn't found in "1,500".
+- Amendments may be stacked to any depth, and may strike all the words beneath them.
+- A motion is ADOPTED, REJECTED, VOID, WITHDRAWN, POSTPONED, UNFINISHED (a later meeting opened while
+  it was pending) or PENDING (the minutes end there). The last two aren't flagged.
+- A motion to postpone lapses with its meeting. A postponement has no date, and nothing checks when
+  the motion returns.
+- These marks are refused: a vote, amendment, postponement or withdrawal with nothing pending; a new
+  or resumed motion while another is pending; an amendment or a second postponement while a
+  postponement is pending; resuming a decided motion; a kind with no rule; and a meeting that is
+  dated before the one before it. Only the first mistake is reported.
