@@ -63,7 +63,9 @@ spec fn takes_effect(was: Business, now: Business) -> Bool {
   if now.motion.amendments.size != level or now.status is not :pending { return false }
   beneath = was.motion.wording_at(level).words
   if not fits(last.amendment, beneath) { return reads_the_same(was.motion, now.motion) }
-  amends(last.amendment, beneath, now.motion.wording_at(level).words)
+  amends(last.amendment, beneath, now.motion.wording_at(level).words) and every lower in 0..level {
+    identical(now.motion.wording_at(lower), was.motion.wording_at(lower))
+  }
 }
 
 spec fn is_flagged(flags: [Flag], place: Place, fault: Fault) -> Bool {
@@ -87,6 +89,13 @@ pub fn Assembly.follow(edit self, mark: Mark) {
   claim if succeeds and has_passed and earlier.floor is some(at) {
     takes_effect(earlier.motions[at], @motions[at])
   }
+
+  // A vote reaches no motion but the one on the floor, and a new motion begins undecided.
+  claim if mark.event is :vote(_) {
+    every at, was in earlier.motions { earlier.floor == at or identical(was, @motions[at]) }
+  }
+
+  claim every at in earlier.motions.size..@motions.size { @motions[at].status is :pending }
 
   // A motion that was set aside stays as it was left, and a decided one is never touched.
   claim every at, was in earlier.motions {
