@@ -4,7 +4,7 @@ import ./amendment { amends, fits }
 import ./business { Business, Question, Stamp }
 import ./bylaws { Bylaws }
 import ./majority { Call, Room, Rule, Tally, is_overcounted, passes }
-import ./marks { Mark, Proposal, Vote }
+import ./marks { Event, Mark, Proposal, Vote }
 import ./motion { reads_the_same }
 import ./place { Place }
 import ./poll { Fault, Poll }
@@ -32,6 +32,9 @@ pub type Assembly {
   claim if @floor is some(at) { at < @motions.size and @motions[at].status is :pending }
 
 pub fn Assembly.new(bylaws: Bylaws) -> Assembly {
+  claim identical(result.rules, bylaws.rules) and identical(result.roll, bylaws.roll)
+  claim result.motions.is_empty() and result.flags.is_empty()
+
   Assembly { rules: bylaws.rules, roll: bylaws.roll }
 }
 
@@ -74,9 +77,42 @@ spec fn is_flagged(flags: [Flag], place: Place, fault: Fault) -> Bool {
   }
 }
 
+spec fn is_named(names: [Text], person: NameKey) -> Bool {
+  any name in names { NameKey(name) == person }
+}
+
+// Says that this person counts as present once the event is over.
+spec fn Assembly.is_present_after(self, event: Event, person: NameKey) -> Bool {
+  was_present = @roll.present.has(person)
+  match event {
+    :meeting(_, _) => false
+    :arrive(names) => was_present or (is_named(names, person) and @roll.members.has(person))
+    :leave(names) => was_present and not is_named(names, person)
+    else => was_present
+  }
+}
+
 pub fn Assembly.follow(edit self, mark: Mark) {
   spec earlier = old self
   spec has_passed = mark.event is :vote(vote) and earlier.would_pass(vote.tally)
+
+  // Every meeting opens with an empty room, and then members come and go just as they are marked.
+  claim if succeeds {
+    every person: NameKey {
+      @roll.present.has(person) == earlier.is_present_after(mark.event, person)
+    }
+  }
+
+  // Nothing else that a vote is tested against changes, except that each meeting has its own call.
+  claim identical(@rules, earlier.rules)
+    and identical(@roll.members, earlier.roll.members)
+    and identical(@roll.guests, earlier.roll.guests)
+  claim if succeeds and mark.event is :meeting(date, call) {
+    @meeting == Meeting { date, call }
+  } else {
+    @meeting == earlier.meeting
+  }
+
   claim earlier.motions.size <= @motions.size
   claim every at, was in earlier.motions {
     // No wording changes, and nothing is adopted, except by a vote that passed.

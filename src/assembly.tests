@@ -80,6 +80,12 @@ test "each meeting begins with an empty room, and has its own call" {
     == "void Pagar $500. | M1 no_quorum | M1 disagrees_with_record"
 }
 
+test "a second call on the same date takes the roll again" {
+  expect summary(
+    "[meeting: 2027-01-10, second call] [arrive: Ana] {fee} [vote: 2 for, 0 against, passed]"
+  ) == "void Pagar $500. | M1 too_many_ballots | M1 disagrees_with_record"
+}
+
 test "a postponed motion returns after other business, with its amendment" {
   yes = "[vote: 3 for, 0 against, passed]"
   expect summary(
