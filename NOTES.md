@@ -36,6 +36,7 @@
 - In a wording, each run of spaces and line breaks becomes one space, and accents are composed
   (NFC). Where an amendment joins words, the space between them follows the punctuation.
 - `. , : / - '` between two letters or digits are part of the word, so "500" isn't found in "1,500".
+  That holds too where an amendment brought them together.
 - Amendments may be stacked to any depth, and may strike all the words beneath them.
 - A motion is ADOPTED, REJECTED, VOID, WITHDRAWN, POSTPONED, UNFINISHED (a later meeting opened while
   it was pending) or PENDING (the minutes end there). The last two aren't flagged.

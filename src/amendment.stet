@@ -14,37 +14,40 @@ pub type Change =
 pub data Amendment { change: Change, wording: Wording }
 
 // Says that `after` is `before` with `new` where `phrase` was, and that it was in just one place.
-pub spec fn swaps(before: [Text], phrase: [Text], new: [Text], after: [Text]) -> Bool {
-  any at in 0..before.size {
-    is_only_at(before, phrase, at) and after == before[..at] + new + before[at + phrase.size..]
+pub spec fn swaps(before: Wording, phrase: Wording, new: [Text], after: Wording) -> Bool {
+  any at in 0..before.words.size {
+    is_only_at(before, phrase, at)
+      and after.words == before.words[..at] + new + before.words[at + phrase.words.size..]
   }
 }
 
-pub spec fn amends(amendment: Amendment, before: [Text], after: [Text]) -> Bool {
+pub spec fn amends(amendment: Amendment, before: Wording, after: Wording) -> Bool {
   own = amendment.wording.words
   match amendment.change {
-    :strike => swaps(before, own, [], after)
-    :replace(phrase) => swaps(before, phrase.words, own, after)
-    :insert_after(phrase) => swaps(before, phrase.words, phrase.words + own, after)
-    :insert_before(phrase) => swaps(before, phrase.words, own + phrase.words, after)
-    :add => after == before + own
-    :substitute => after == own
+    :strike => swaps(before, amendment.wording, [], after)
+    :replace(phrase) => swaps(before, phrase, own, after)
+    :insert_after(phrase) => swaps(before, phrase, phrase.words + own, after)
+    :insert_before(phrase) => swaps(before, phrase, own + phrase.words, after)
+    :add => after.words == before.words + own
+    :substitute => after.words == own
   }
 }
 
-pub spec fn fits(amendment: Amendment, words: [Text]) -> Bool {
+pub spec fn fits(amendment: Amendment, beneath: Wording) -> Bool {
   match amendment.change {
-    :strike => any at in 0..words.size { is_only_at(words, amendment.wording.words, at) }
-    :replace(phrase) | :insert_after(phrase) | :insert_before(phrase) => any at in 0..words.size {
-      is_only_at(words, phrase.words, at)
-    }
+    :strike => any at in 0..beneath.words.size { is_only_at(beneath, amendment.wording, at) }
+    :replace(phrase)
+      | :insert_after(phrase)
+      | :insert_before(phrase) => any at in 0..beneath.words.size {
+        is_only_at(beneath, phrase, at)
+      }
     :add | :substitute => true
   }
 }
 
 pub fn Amendment.applied_to(self, beneath: Wording) -> Wording {
-  claim succeeds == fits(self, beneath.words)
-  claim if succeeds { amends(self, beneath.words, result.words) }
+  claim succeeds == fits(self, beneath)
+  claim if succeeds { amends(self, beneath, result) }
 
   match @change {
     :strike => {

@@ -21,6 +21,18 @@ test "an amendment whose words aren't in one place doesn't fit" {
   expect amended("sí o sí", :insert_after(Wording("sí")), "no") fails :ambiguous
 }
 
+test "a number that an amendment completes is one word to the next" {
+  cents = Amendment { change: :insert_after(Wording("500")), wording: Wording(".50") }
+  raise = Amendment { change: :replace(Wording("500.50")), wording: Wording("600") }
+  once = cents.applied_to(Wording("Pagar $500 hoy."))
+  expect raise.applied_to(once).text() == "Pagar $600 hoy."
+  expect Amendment { change: :strike, wording: Wording("50") }.applied_to(once) fails :missing
+
+  twice = cents.applied_to(Wording("Pagar $500 hoy y $500.50 mañana."))
+  expect twice.text() == "Pagar $500.50 hoy y $500.50 mañana."
+  expect raise.applied_to(twice) fails :ambiguous
+}
+
 test "an amendment may have lost all of its own words" {
   expect amended(motion, :replace(Wording("viejo")), "") == "Reparar el camino."
   expect amended(motion, each(Change.add, :insert_after(Wording("el"))), "") == motion

@@ -64,9 +64,9 @@ spec fn takes_effect(was: Business, now: Business) -> Bool {
     else return identical(was.motion, now.motion) and now.status is :adopted
   level = was.motion.amendments.size - 1
   if now.motion.amendments.size != level or now.status is not :pending { return false }
-  beneath = was.motion.wording_at(level).words
+  beneath = was.motion.wording_at(level)
   if not fits(last.amendment, beneath) { return reads_the_same(was.motion, now.motion) }
-  amends(last.amendment, beneath, now.motion.wording_at(level).words) and every lower in 0..level {
+  amends(last.amendment, beneath, now.motion.wording_at(level)) and every lower in 0..level {
     identical(now.motion.wording_at(lower), was.motion.wording_at(lower))
   }
 }

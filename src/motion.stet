@@ -52,9 +52,9 @@ pub fn Motion.settle_amendment(edit self, has_passed: Bool) -> Misfit? {
   spec beneath = (old @amendments).size - 1
   spec settled = (old @amendments)[beneath].amendment
   claim @amendments.size == beneath
-  claim (result is none) == fits(settled, (old self).wording_at(beneath).words)
+  claim (result is none) == fits(settled, (old self).wording_at(beneath))
   claim if has_passed and result is none {
-    amends(settled, (old self).wording_at(beneath).words, @wording_at(beneath).words)
+    amends(settled, (old self).wording_at(beneath), @wording_at(beneath))
   } else {
     reads_the_same(old self, self)
   }

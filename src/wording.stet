@@ -1,5 +1,6 @@
-// The text of a question, as a list of words. Each punctuation mark is a word of its own. Phrases
-// are matched by whole words, so "500" is never found inside "1,500".
+// The text of a question, as a list of words. Each punctuation mark is a word of its own, even the
+// comma of "1,500", where it joins its neighbors. A phrase never parts words that are joined, so
+// "500" isn't found there. Joins aren't stored, since an amendment can make a new one.
 import unicode
 
 pub type Wording { pub readonly words: List<Text>, layouts: List<Layout> }
@@ -23,9 +24,6 @@ table shape_of_mark(mark: Char, follows_word: Bool, precedes_word: Bool) -> Shap
 }
 
 fn is_plain(c: Char) -> Bool { not unicode.is_punctuation_or_symbol(c) }
-
-// Between two letters or digits these are part of the word, as in 1,500.50, 10:30 or k'an.
-fn is_joiner(c: Char) -> Bool { c is '.' | ',' | ':' | '/' | '-' | '\'' | '’' }
 
 // Says whether a space goes between two words that an amendment has brought together.
 table needs_space(left: Shape, right: Shape, had_space: Bool) -> Bool {
@@ -59,8 +57,7 @@ fn split_off_punctuation(run: Str) -> List<(Text, Shape)> {
   last_plain = chars.find_last_where(is_plain)
   var words = List<(Text, Shape)>(), is_in_word = false
   for at, c in chars {
-    joins = is_in_word and is_joiner(c) and chars.get(at + 1) is some(next) and is_plain(next)
-    if is_plain(c) or joins {
+    if is_plain(c) {
       if not is_in_word { words.push(("", :plain)) }
       is_in_word = true
     } else {
@@ -86,24 +83,53 @@ pub fn Wording.text(self) -> Text {
   text
 }
 
+// Says that word `at` is a mark that joins the letters or digits on its two sides, as in 1,500.50,
+// 10:30 or k'an.
+fn Wording.joins_at(self, at: Int) -> Bool {
+  0 < at < @words.size - 1
+    and @words[at] is "." | "," | ":" | "/" | "-" | "'" | "’"
+    and @layouts[at - 1].shape is :plain
+    and @layouts[at + 1].shape is :plain
+    and not @layouts[at].has_space_before
+    and not @layouts[at + 1].has_space_before
+}
+
 // Why a phrase doesn't pick out one place.
 pub type Misfit = missing | ambiguous
 
-pub spec fn is_at(words: [Text], phrase: [Text], at: Int) -> Bool {
-  phrase.size > 0 and 0 <= at <= words.size - phrase.size and words[at..at + phrase.size] == phrase
+// Says that the phrase's words are there, joined to each other as it has them, and to nothing else.
+pub spec fn is_at(wording: Wording, phrase: Wording, at: Int) -> Bool {
+  length = phrase.words.size
+  length > 0
+    and 0 <= at <= wording.words.size - length
+    and wording.words[at..at + length] == phrase.words
+    and every offset in -1..length + 1 { wording.joins_at(at + offset) == phrase.joins_at(offset) }
 }
 
-pub spec fn is_only_at(words: [Text], phrase: [Text], at: Int) -> Bool {
-  is_at(words, phrase, at) and every other in 0..words.size {
-    if is_at(words, phrase, other) { other == at }
+pub spec fn is_only_at(wording: Wording, phrase: Wording, at: Int) -> Bool {
+  is_at(wording, phrase, at) and every other in 0..wording.words.size {
+    if is_at(wording, phrase, other) { other == at }
   }
+}
+
+fn Wording.has_at(self, phrase: Wording, at: Size) -> Bool {
+  require 0 < phrase.words.size <= @words.size - at
+  claim result == is_at(self, phrase, at)
+
+  length = phrase.words.size
+  if @words[at..at + length] != phrase.words { return false }
+  for offset in -1..length + 1 {
+    if @joins_at(at + offset) != phrase.joins_at(offset) { return false }
+  }
+
+  true
 }
 
 // Returns the one place where the phrase starts.
 pub fn Wording.locate(self, phrase: Wording) -> Size {
-  claim if succeeds { is_only_at(@words, phrase.words, result) }
+  claim if succeeds { is_only_at(self, phrase, result) }
   claim if fails {
-    every at in 0..@words.size { not is_only_at(@words, phrase.words, at) }
+    every at in 0..@words.size { not is_only_at(self, phrase, at) }
   }
 
   length = phrase.words.size
@@ -111,12 +137,12 @@ pub fn Wording.locate(self, phrase: Wording) -> Size {
 
   var found: Size? = none
   for at in 0..@words.size - length + 1 {
-    invariant if found is some(first) { first < at and is_at(@words, phrase.words, first) }
+    invariant if found is some(first) { first < at and is_at(self, phrase, first) }
     invariant every earlier in 0..at {
-      if is_at(@words, phrase.words, earlier) { found == earlier }
+      if is_at(self, phrase, earlier) { found == earlier }
     }
 
-    if @words[at..at + length] == phrase.words {
+    if @has_at(phrase, at) {
       if found is not none { fail Misfit.ambiguous }
       found = at
     }
