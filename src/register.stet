@@ -43,9 +43,9 @@ fn entry(business: Business, is_in_doubt: Bool) -> Text {
   var text = "{proposal.label} ({proposal.kind}): {business.status.name.upper_ascii()} on {latest.stamp.date}"
   text.add(if is_in_doubt { ", IN DOUBT (see the flags)\n" } else { "\n" })
 
-  wording = business.motion.wording
-  text.add("  Wording:  {quoted(wording)}\n")
-  if wording != proposal.wording { text.add("  As moved: {quoted(proposal.wording)}\n") }
+  (wording, as_moved) = (quoted(business.motion.wording), quoted(proposal.wording))
+  text.add("  Wording:  {wording}\n")
+  if wording != as_moved { text.add("  As moved: {as_moved}\n") }
   for waiting in business.motion.amendments {
     text.add("  Waiting:  {describe_amendment(waiting)}\n")
   }

@@ -14,6 +14,22 @@ test "a meeting with no business" {
     == "REGISTER OF DECISIONS\n\nNo motions.\n\nNo flags.\n"
 }
 
+const opening = "[meeting: 2027-01-10, second call] [arrive: Ana Pérez]\n"
+const carried = "[vote: 1 for, 0 against, passed]"
+
+test "a wording that was amended back to how it was moved is shown once" {
+  text = register_of(
+    opening
+      + `[motion: M1, ordinary, "Pagar."]`
+      + `[amend: insert "No" before "Pagar"]`
+      + carried
+      + `[amend: strike "No"]`
+      + carried
+  )
+
+  expect text.contains("  Wording:  “Pagar.”\n") and not text.contains("As moved")
+}
+
 test "the steps and the flags that the example doesn't have" {
   minutes = """
     [meeting: 2027-01-10, second call] [arrive: Ana Pérez, Eva Castañeda]
