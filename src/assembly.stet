@@ -1,11 +1,10 @@
 // Follows the marks in order, keeping track of who is present and which question is pending.
 import time { Date }
-import ./amendment { amends, fits }
 import ./business { Business, Question, Stamp }
 import ./bylaws { Bylaws }
-import ./majority { Call, Room, Rule, Tally, is_overcounted, passes }
+import ./majority { Call, Outcome, Room, Rule, is_overcounted, is_quorate, passes }
 import ./marks { Event, Mark, Proposal, Vote }
-import ./motion { reads_the_same }
+import ./motion { applies_last, drops_last, reads_the_same, stacks }
 import ./place { Place }
 import ./poll { Fault, Poll }
 import ./roll { NameKey, Roll, Slip }
@@ -40,11 +39,10 @@ pub fn Assembly.new(bylaws: Bylaws) -> Assembly {
 
 pub fn Assembly.pending(self) -> read Business? { @motions[try @floor] }
 
-// Says that this count would pass the pending question, by the rule for its kind.
-spec fn Assembly.would_pass(self, tally: Tally) -> Bool {
-  at = @floor else return false
-  business = @motions.get(at) else return false
-  call = @meeting?.call else return false
+// Gives what a vote would be tested against now: the rule for the pending kind of question, and
+// the room.
+spec fn Assembly.terms(self) -> (Rule, Room)? {
+  business = try @motions.get(try @floor)
   kind = if business.is_postponement_pending {
     NameKey("postponement")
   } else if business.motion.amendments.size > 0 {
@@ -53,21 +51,51 @@ spec fn Assembly.would_pass(self, tally: Tally) -> Bool {
     NameKey(business.proposal.kind)
   }
 
-  rule = @rules.get(kind) else return false
-  passes(rule, Room { members: @roll.members.size, present: @roll.present.size, call }, tally)
+  call = try @meeting?.call
+  (try @rules.get(kind), Room { members: @roll.members.size, present: @roll.present.size, call })
 }
 
-// Says what passing its pending question does to a motion.
-spec fn takes_effect(was: Business, now: Business) -> Bool {
-  if was.is_postponement_pending { return identical(was.motion, now.motion) }
-  last = was.motion.amendments.last()
-    else return identical(was.motion, now.motion) and now.status is :adopted
-  level = was.motion.amendments.size - 1
-  if now.motion.amendments.size != level or now.status is not :pending { return false }
-  beneath = was.motion.wording_at(level)
-  if not fits(last.amendment, beneath) { return reads_the_same(was.motion, now.motion) }
-  amends(last.amendment, beneath, now.motion.wording_at(level)) and every lower in 0..level {
-    identical(now.motion.wording_at(lower), was.motion.wording_at(lower))
+// Gives what the count comes to, if the event is a vote.
+spec fn Assembly.outcome_of(self, event: Event) -> Outcome? {
+  :vote(vote) = event else return none
+  (rule, room) = try @terms()
+  if passes(rule, room, vote.tally) { return :passed }
+  if is_overcounted(vote.tally, room.present) or not is_quorate(rule, room) {
+    :void
+  } else {
+    :failed
+  }
+}
+
+// Says what an event does to the motion that is on the floor.
+spec fn takes_effect(event: Event, outcome: Outcome?, was: Business, now: Business) -> Bool {
+  is_untouched = identical(was.motion, now.motion)
+  is_on_floor = now.status is :pending and not now.is_postponement_pending
+  match event {
+    :meeting(_, _) => is_untouched and now.status is :unfinished
+    :amend(amendment) => is_on_floor and stacks(amendment, was.motion, now.motion)
+    :postpone => is_untouched and now.status is :pending and now.is_postponement_pending
+    :withdraw => match was.question() {
+      :postponement => is_untouched and is_on_floor
+      :amendment(_) => is_on_floor and drops_last(was.motion, now.motion)
+      :motion => is_untouched and now.status is :withdrawn
+    }
+    :vote(vote) => match was.question() {
+      :postponement => is_untouched
+        and if vote.is_recorded_as_passed { now.status is :postponed } else { is_on_floor }
+      :amendment(_) => is_on_floor
+        and if outcome == :passed and not was.motion.is_last_misfit() {
+          applies_last(was.motion, now.motion)
+        } else {
+          drops_last(was.motion, now.motion)
+        }
+      :motion => is_untouched and match outcome {
+        some(:passed) => now.status is :adopted
+        some(:failed) => now.status is :rejected
+        else => now.status is :void
+      }
+    }
+    :arrive(_) | :leave(_) | :motion(_) | :resume(_) => identical(was, now)
   }
 }
 
@@ -94,7 +122,8 @@ spec fn Assembly.is_present_after(self, event: Event, person: NameKey) -> Bool {
 
 pub fn Assembly.follow(edit self, mark: Mark) {
   spec earlier = old self
-  spec has_passed = mark.event is :vote(vote) and earlier.would_pass(vote.tally)
+  spec outcome = earlier.outcome_of(mark.event)
+  spec has_passed = outcome == :passed
 
   // Every meeting opens with an empty room, and then members come and go just as they are marked.
   claim if succeeds {
@@ -122,8 +151,8 @@ pub fn Assembly.follow(edit self, mark: Mark) {
     }
   }
 
-  claim if succeeds and has_passed and earlier.floor is some(at) {
-    takes_effect(earlier.motions[at], @motions[at])
+  claim if succeeds and earlier.floor is some(at) {
+    takes_effect(mark.event, outcome, earlier.motions[at], @motions[at])
   }
 
   // A vote reaches no motion but the one on the floor, and a new motion begins undecided.
@@ -133,9 +162,11 @@ pub fn Assembly.follow(edit self, mark: Mark) {
 
   claim every at in earlier.motions.size..@motions.size { @motions[at].status is :pending }
 
-  // A motion that was set aside stays as it was left, and a decided one is never touched.
+  // A motion keeps its wording and all of its amendments as it leaves the floor, while it is set
+  // aside and as it returns. A decided one is never touched.
   claim every at, was in earlier.motions {
-    (was.status is :pending or identical(was.motion, @motions[at].motion))
+    stays_on_floor = was.status is :pending and @motions[at].status is :pending
+    (stays_on_floor or identical(was.motion, @motions[at].motion))
       and (not was.status.is_final or identical(was, @motions[at]))
   }
 

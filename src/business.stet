@@ -37,6 +37,8 @@ pub type Business {
   pub readonly is_postponement_pending: Bool = false,
   pub readonly history: List<Entry>,
 }
+  // A motion to postpone never outlasts the discussion that it was moved in.
+  claim if @is_postponement_pending { @status is :pending }
 
 pub fn Business.new(take proposal: Proposal, stamp: Stamp) -> Business {
   Business { motion: Motion(proposal.wording), proposal, history: [Entry { stamp, step: :moved }] }
@@ -44,6 +46,13 @@ pub fn Business.new(take proposal: Proposal, stamp: Stamp) -> Business {
 
 // Returns the question that the next vote would decide.
 pub fn Business.question(self) -> Question {
+  claim match result {
+    :postponement => @is_postponement_pending
+    :amendment(top) =>
+      not @is_postponement_pending and identical(@motion.amendments.last(), some(top))
+    :motion => not @is_postponement_pending and @motion.amendments.is_empty()
+  }
+
   if @is_postponement_pending { return :postponement }
   if @motion.amendments.last() is some(last) { :amendment(last) } else { :motion }
 }
@@ -54,7 +63,11 @@ pub fn Business.move_amendment(edit self, take amendment: Amendment) {
   @motion.move_amendment(amendment)
 }
 
-pub fn Business.move_postponement(edit self) { @is_postponement_pending = true }
+pub fn Business.move_postponement(edit self) {
+  require @status is :pending
+
+  @is_postponement_pending = true
+}
 
 // If the vote was on an amendment that doesn't fit the wording beneath it, this returns why.
 pub fn Business.vote(edit self, poll: Poll, stamp: Stamp) -> Misfit? {

@@ -21,7 +21,7 @@ pub fn Motion.wording_at(self, level: Size) -> read Wording {
   if level == 0 { @wording } else { @amendments[level - 1].amendment.wording }
 }
 
-// Says that every question that is in both still reads the same.
+// Says that every question that is in both still reads the same. It doesn't say which are in both.
 pub spec fn reads_the_same(before: Motion, after: Motion) -> Bool {
   identical(before.wording, after.wording)
     and every at in 0..min(before.amendments.size, after.amendments.size) {
@@ -29,8 +29,41 @@ pub spec fn reads_the_same(before: Motion, after: Motion) -> Bool {
     }
 }
 
+// Says that this amendment is now on top, and that all beneath it is as it was.
+pub spec fn stacks(amendment: Amendment, before: Motion, after: Motion) -> Bool {
+  reads_the_same(before, after)
+    and after.amendments.size == before.amendments.size + 1
+    and identical(after.amendments[before.amendments.size].amendment, amendment)
+}
+
+// Says that the top amendment is gone, and that all beneath it is as it was.
+pub spec fn drops_last(before: Motion, after: Motion) -> Bool {
+  reads_the_same(before, after) and after.amendments.size == before.amendments.size - 1
+}
+
+// Says that the top amendment is gone, and has changed the words directly beneath it and no more.
+pub spec fn applies_last(before: Motion, after: Motion) -> Bool {
+  last = before.amendments.last() else return false
+  level = before.amendments.size - 1
+  after.amendments.size == level
+    and amends(last.amendment, before.wording_at(level), after.wording_at(level))
+    and (every lower in 0..level { identical(after.wording_at(lower), before.wording_at(lower)) })
+    and every at, kept in after.amendments {
+      was = before.amendments[at]
+      kept.number == was.number
+        and kept.parent == was.parent
+        and identical(kept.amendment.change, was.amendment.change)
+    }
+}
+
+// Says that the top amendment names words that aren't in exactly one place beneath it.
+pub spec fn Motion.is_last_misfit(self) -> Bool {
+  last = @amendments.last() else return false
+  not fits(last.amendment, @wording_at(@amendments.size - 1))
+}
+
 pub fn Motion.move_amendment(edit self, take amendment: Amendment) {
-  claim reads_the_same(old self, self) and @amendments.size == (old @amendments).size + 1
+  claim stacks(old amendment, old self, self)
 
   @amendments_moved += 1
   parent = @amendments.last()?.number
@@ -40,7 +73,7 @@ pub fn Motion.move_amendment(edit self, take amendment: Amendment) {
 // Disposes of the last amendment, which failed or was withdrawn.
 pub fn Motion.drop_amendment(edit self) {
   require @amendments.size > 0
-  claim reads_the_same(old self, self) and @amendments.size == (old @amendments).size - 1
+  claim drops_last(old self, self)
 
   _ = @amendments.pop()
 }
@@ -49,18 +82,12 @@ pub fn Motion.drop_amendment(edit self) {
 // if it failed, since that may mean that the minutes left something out.
 pub fn Motion.settle_amendment(edit self, has_passed: Bool) -> Misfit? {
   require @amendments.size > 0
-  spec beneath = (old @amendments).size - 1
-  spec settled = (old @amendments)[beneath].amendment
-  claim @amendments.size == beneath
-  claim (result is none) == fits(settled, (old self).wording_at(beneath))
+  claim (result is not none) == (old self).is_last_misfit()
   claim if has_passed and result is none {
-    amends(settled, (old self).wording_at(beneath), @wording_at(beneath))
+    applies_last(old self, self)
   } else {
-    reads_the_same(old self, self)
+    drops_last(old self, self)
   }
-
-  // An amendment to an amendment doesn't reach the motion.
-  claim every level in 0..beneath { identical(@wording_at(level), (old self).wording_at(level)) }
 
   last = @amendments.pop() else panic("there is an amendment")
   level = @amendments.size
