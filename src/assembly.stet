@@ -32,6 +32,15 @@ pub type Assembly {
 }
   claim if @floor is some(at) { at < @motions.size and @motions[at].status is :pending }
 
+  // No motion is pending but the one on the floor.
+  claim every at, business in @motions { business.status is not :pending or @floor == at }
+
+  // A label names one motion, and is always found.
+  claim every at, business in @motions { @positions.get(NameKey(business.proposal.label)) == at }
+  claim every label, at in @positions {
+    at < @motions.size and NameKey(@motions[at].proposal.label) == label
+  }
+
 pub fn Assembly.new(bylaws: Bylaws) -> Assembly {
   claim identical(result.rules, bylaws.rules) and identical(result.roll, bylaws.roll)
   claim result.motions.is_empty() and result.flags.is_empty()
@@ -45,6 +54,10 @@ pub fn Assembly.follow(edit self, mark: Mark) {
   spec earlier = old self
   spec outcome = earlier.outcome_of(mark.event)
   spec has_passed = outcome == :passed
+
+  // A mark is accepted just when it's in order, and one that's refused changes nothing.
+  claim succeeds == earlier.is_in_order(mark.event)
+  claim if fails { identical(self, earlier) }
 
   // Every meeting opens with an empty room, and then members come and go just as they are marked.
   claim if succeeds {
@@ -63,7 +76,15 @@ pub fn Assembly.follow(edit self, mark: Mark) {
     @meeting == earlier.meeting
   }
 
-  claim earlier.motions.size <= @motions.size
+  // A motion mark adds one motion, which begins with the words that were moved. No other does.
+  claim if succeeds and mark.event is :motion(proposal) {
+    @motions.size == earlier.motions.size + 1
+      and begins_as(proposal, @motions[earlier.motions.size])
+  } else {
+    @motions.size == earlier.motions.size
+  }
+
+  claim every at, was in earlier.motions { identical(was.proposal, @motions[at].proposal) }
   claim every at, was in earlier.motions {
     // No wording changes, and nothing is adopted, except by a vote that passed.
     if not has_passed {
@@ -76,12 +97,14 @@ pub fn Assembly.follow(edit self, mark: Mark) {
     takes_effect(mark.event, outcome, earlier.motions[at], @motions[at])
   }
 
-  // A vote reaches no motion but the one on the floor, and a new motion begins undecided.
-  claim if mark.event is :vote(_) {
-    every at, was in earlier.motions { earlier.floor == at or identical(was, @motions[at]) }
+  // No other motion is touched, except that one which is resumed by its label is pending again.
+  claim every at, was in earlier.motions {
+    if succeeds and mark.event is :resume(label) and is_labeled(was, label) {
+      @motions[at].status is :pending and not @motions[at].is_postponement_pending
+    } else {
+      earlier.floor == at or identical(was, @motions[at])
+    }
   }
-
-  claim every at in earlier.motions.size..@motions.size { @motions[at].status is :pending }
 
   // A motion keeps its wording and all of its amendments as it leaves the floor, while it is set
   // aside and as it returns. A decided one is never touched.
@@ -128,7 +151,8 @@ fn Assembly.open_meeting(edit self, meeting: Meeting, place: Place) {
     fail place.mistake("this meeting is earlier than the one before it, on {last.date}")
   }
 
-  if @floor.take() is some(at) { @motions[at].leave_unfinished(@stamp(place)) }
+  if @floor is some(at) { @motions[at].leave_unfinished(@stamp(place)) }
+  @floor = none
   @meeting = meeting
   @roll.empty_the_room()
 }

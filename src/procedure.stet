@@ -18,6 +18,37 @@ spec fn Assembly.terms(self) -> (Rule, Room)? {
   (try @rules.get(kind), Room { members: @roll.members.size, present: @roll.present.size, call })
 }
 
+spec fn is_labeled(business: Business, label: Str) -> Bool {
+  NameKey(business.proposal.label) == NameKey(label)
+}
+
+spec fn Assembly.is_in_order(self, event: Event) -> Bool {
+  is_floor_free = every business in @motions { business.status is not :pending }
+  match event {
+    :meeting(date, _) => not (@meeting is some(last) and date < last.date)
+    :arrive(_) | :leave(_) => true
+    :motion(proposal) => is_floor_free
+      and @rules.has(NameKey(proposal.kind))
+      and every business in @motions { not is_labeled(business, proposal.label) }
+    :amend(_) | :postpone => any business in @motions {
+      business.status is :pending and not business.is_postponement_pending
+    }
+    :vote(_) => @terms() is not none
+    :withdraw => not is_floor_free
+    :resume(label) => is_floor_free and any business in @motions {
+      is_labeled(business, label) and business.status is :postponed | :unfinished
+    }
+  }
+}
+
+spec fn begins_as(proposal: Proposal, business: Business) -> Bool {
+  identical(business.proposal, proposal)
+    and identical(business.motion.wording, proposal.wording)
+    and business.motion.amendments.is_empty()
+    and business.status is :pending
+    and not business.is_postponement_pending
+}
+
 // Gives what the count comes to, if the event is a vote.
 spec fn Assembly.outcome_of(self, event: Event) -> Outcome? {
   :vote(vote) = event else return none
