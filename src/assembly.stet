@@ -4,7 +4,9 @@ part procedure
 import time { Date }
 import ./business { Business, Question, Stamp }
 import ./bylaws { Bylaws }
-import ./majority { Call, Outcome, Room, Rule, is_overcounted, is_quorate, passes }
+import ./majority {
+  Call, Outcome, Room, Rule, has_stray_casting_vote, is_overcounted, is_quorate, passes,
+}
 import ./marks { Event, Mark, Proposal, Vote }
 import ./motion { applies_last, drops_last, reads_the_same, stacks }
 import ./place { Place }
@@ -18,6 +20,8 @@ pub type Concern = attendance(Text, Slip) | count(Subject, Poll, Fault) | wordin
 
 // Something that the secretary should check. Unlike a Mistake, it doesn't stop the register.
 pub data Flag { place: Place, concern: Concern }
+
+type Passage = arrival | departure
 
 data Meeting { date: Date, call: Call }
 
@@ -54,6 +58,7 @@ pub fn Assembly.follow(edit self, mark: Mark) {
   spec earlier = old self
   spec outcome = earlier.outcome_of(mark.event)
   spec has_passed = outcome == :passed
+  spec first_new = earlier.flags.size
 
   // A mark is accepted just when it's in order, and one that's refused changes nothing.
   claim succeeds == earlier.is_in_order(mark.event)
@@ -114,13 +119,28 @@ pub fn Assembly.follow(edit self, mark: Mark) {
       and (not was.status.is_final or identical(was, @motions[at]))
   }
 
-  // Too many ballots, and a record that the count doesn't bear out, are always flagged.
-  claim if succeeds and mark.event is :vote(vote) {
-    (not is_overcounted(vote.tally, earlier.roll.present.size)
-        or is_flagged(@flags, mark.place, :too_many_ballots))
-      and (vote.is_recorded_as_passed == has_passed
-        or is_flagged(@flags, mark.place, :disagrees_with_record))
+  // A vote gets a flag for each fault that it has, and for no other. So does an amendment that
+  // doesn't fit, even if it failed. Each of them names the motion on the floor.
+  claim if succeeds and mark.event is :vote(vote) and earlier.terms() is some((rule, room)) {
+    every fault: Fault {
+      has_count_flag(@flags, first_new, fault) == has_fault(rule, room, vote, fault)
+    }
   }
+
+  claim if succeeds and mark.event is :vote(_) and earlier.floor is some(at) {
+    was = earlier.motions[at]
+    is_misfit = not was.is_postponement_pending and was.motion.is_last_misfit()
+    has_wording_flag(@flags, first_new) == is_misfit
+      and every new in first_new..@flags.size { is_about(@flags[new], was.proposal.label) }
+  }
+
+  // Any other mark is flagged only for a slip in the attendance, which is about no motion.
+  claim if mark.event is not :vote(_) {
+    (@flags.size > first_new) == earlier.has_slip(mark.event)
+      and every new in first_new..@flags.size { @flags[new].concern is :attendance(_, _) }
+  }
+
+  claim every new in first_new..@flags.size { @flags[new].place == mark.place }
 
   // No flag is ever taken back.
   claim earlier.flags.size <= @flags.size
@@ -129,8 +149,8 @@ pub fn Assembly.follow(edit self, mark: Mark) {
   place = mark.place
   match mark.event {
     :meeting(date, call) => @open_meeting(Meeting { date, call }, place)
-    :arrive(names) => for name in names { @note(name, @roll.arrive(NameKey(name)), place) }
-    :leave(names) => for name in names { @note(name, @roll.leave(NameKey(name)), place) }
+    :arrive(names) => @flags.append(take_attendance(edit @roll, :arrival, names, place))
+    :leave(names) => @flags.append(take_attendance(edit @roll, :departure, names, place))
     :motion(proposal) => @move(proposal, place)
     :amend(amendment) => @motions[@open_to_motions("amend", place)].move_amendment(amendment)
     :postpone => @motions[@open_to_motions("postpone", place)].move_postponement()
@@ -157,10 +177,37 @@ fn Assembly.open_meeting(edit self, meeting: Meeting, place: Place) {
   @roll.empty_the_room()
 }
 
-fn Assembly.note(edit self, name: Str, slip: Slip?, place: Place) {
-  if slip is some(reason) {
-    @flags.push(Flag { place, concern: :attendance(name, reason) })
+// Returns a flag for each name that is a slip.
+fn take_attendance(edit roll: Roll, passage: Passage, names: [Text], place: Place) -> List<Flag> {
+  spec before = old roll
+  claim identical(roll.members, before.members) and identical(roll.guests, before.guests)
+  claim every person: NameKey {
+    roll.present.has(person) == ends_present(before, passage, names, person)
   }
+
+  claim (result.size > 0) == any at in 0..names.size { slips_at(before, passage, names, at) }
+  claim every flag in result { flag.place == place and flag.concern is :attendance(_, _) }
+
+  var flags = List<Flag>()
+  for at, name in names {
+    invariant every person: NameKey {
+      roll.present.has(person) == ends_present(before, passage, names[..at], person)
+    }
+
+    invariant (flags.size > 0) == any done in 0..at { slips_at(before, passage, names, done) }
+
+    slip = match passage {
+      :arrival => roll.arrive(NameKey(name))
+      :departure => roll.leave(NameKey(name))
+    }
+
+    prove (slip is not none) == slips_at(before, passage, names, at)
+    if slip is some(reason) {
+      flags.push(Flag { place, concern: :attendance(name, reason) })
+    }
+  }
+
+  flags
 }
 
 fn Assembly.rule_for(self, kind: Str, place: Place) -> Rule {

@@ -77,6 +77,12 @@ pub spec fn passes(rule: Rule, room: Room, tally: Tally) -> Bool {
     and has_majority(rule, room, tally)
 }
 
+// Says that there is a casting vote, though the rule gives none or there was no tie to break.
+pub spec fn has_stray_casting_vote(rule: Rule, tally: Tally) -> Bool {
+  tally.casting is not none
+    and (not rule.has_casting_vote or tally.in_favor != tally.against or tally.against == 0)
+}
+
 // Returns the fewest people, out of `whole`, who make up this share.
 pub fn Share.fewest_of(self, whole: Size) -> Int {
   claim every part: Int { (part >= result) == reaches(part, self, whole) }

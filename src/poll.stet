@@ -1,5 +1,7 @@
 // A vote as it was taken, and what is wrong with it.
-import ./majority { Outcome, Room, Rule, Tally, is_overcounted, is_quorate, passes }
+import ./majority {
+  Outcome, Room, Rule, Tally, has_stray_casting_vote, is_overcounted, is_quorate, passes,
+}
 
 pub data Poll { rule: Rule, room: Room, tally: Tally, is_recorded_as_passed: Bool }
 
@@ -11,6 +13,7 @@ pub fn Poll.outcome(self) -> Outcome { @rule.outcome(@room, @tally) }
 pub fn Poll.faults(self) -> List<Fault> {
   claim result.has(:too_many_ballots) == is_overcounted(@tally, @room.present)
   claim result.has(:no_quorum) == not is_quorate(@rule, @room)
+  claim result.has(:stray_casting_vote) == has_stray_casting_vote(@rule, @tally)
   claim result.has(:disagrees_with_record)
     == (@is_recorded_as_passed != passes(@rule, @room, @tally))
 

@@ -93,9 +93,31 @@ spec fn takes_effect(event: Event, outcome: Outcome?, was: Business, now: Busine
   }
 }
 
-spec fn is_flagged(flags: [Flag], place: Place, fault: Fault) -> Bool {
-  any flag in flags {
-    flag.place == place and flag.concern is :count(_, _, found) and found == fault
+spec fn has_fault(rule: Rule, room: Room, vote: Vote, fault: Fault) -> Bool {
+  tally = vote.tally
+  match fault {
+    :too_many_ballots => is_overcounted(tally, room.present)
+    :no_quorum => not is_quorate(rule, room)
+    :stray_casting_vote => has_stray_casting_vote(rule, tally)
+    :disagrees_with_record => vote.is_recorded_as_passed != passes(rule, room, tally)
+  }
+}
+
+// These two look only at the flags from `first` on, since an earlier vote may share a line.
+spec fn has_count_flag(flags: [Flag], first: Size, fault: Fault) -> Bool {
+  any at in first..flags.size { flags[at].concern is :count(_, _, found) and found == fault }
+}
+
+spec fn has_wording_flag(flags: [Flag], first: Size) -> Bool {
+  any at in first..flags.size { flags[at].concern is :wording(_, _) }
+}
+
+// Says that the flag is on a vote on this motion, on an amendment to it or on its postponement.
+pub spec fn is_about(flag: Flag, label: Str) -> Bool {
+  match flag.concern {
+    :attendance(_, _) => false
+    :count(subject, _, _) => subject.label == label
+    :wording(subject, _) => subject.label == label
   }
 }
 
@@ -103,13 +125,36 @@ spec fn is_named(names: [Text], person: NameKey) -> Bool {
   any name in names { NameKey(name) == person }
 }
 
+spec fn ends_present(roll: Roll, passage: Passage, names: [Text], person: NameKey) -> Bool {
+  was_present = roll.present.has(person)
+  match passage {
+    :arrival => was_present or (is_named(names, person) and roll.members.has(person))
+    :departure => was_present and not is_named(names, person)
+  }
+}
+
 // Says that this person counts as present once the event is over.
 spec fn Assembly.is_present_after(self, event: Event, person: NameKey) -> Bool {
-  was_present = @roll.present.has(person)
   match event {
     :meeting(_, _) => false
-    :arrive(names) => was_present or (is_named(names, person) and @roll.members.has(person))
-    :leave(names) => was_present and not is_named(names, person)
-    else => was_present
+    :arrive(names) => ends_present(@roll, :arrival, names, person)
+    :leave(names) => ends_present(@roll, :departure, names, person)
+    else => @roll.present.has(person)
+  }
+}
+
+// Says that name `at` is a stranger, or a member who is named twice or has already come or gone.
+spec fn slips_at(roll: Roll, passage: Passage, names: [Text], at: Size) -> Bool {
+  name = names.get(at) else return false
+  person = NameKey(name)
+  if not roll.members.has(person) { return not roll.guests.has(person) }
+  roll.present.has(person) == (passage is :arrival) or is_named(names[..at], person)
+}
+
+spec fn Assembly.has_slip(self, event: Event) -> Bool {
+  match event {
+    :arrive(names) => any at in 0..names.size { slips_at(@roll, :arrival, names, at) }
+    :leave(names) => any at in 0..names.size { slips_at(@roll, :departure, names, at) }
+    else => false
   }
 }
