@@ -1,6 +1,6 @@
 // Writes the register of decisions, and the flags below it.
 import ./amendment { Amendment }
-import ./assembly { Assembly, Concern, Subject }
+import ./assembly { Assembly, Concern, Flag, Subject, is_about }
 import ./business { Business, Question, Step }
 import ./majority { Share }
 import ./motion { Numbered }
@@ -8,7 +8,7 @@ import ./poll { Fault, Poll }
 import ./wording { Misfit, Wording }
 
 pub fn write(assembly: Assembly) -> Text {
-  in_doubt = Set.of(assembly.flags.filter_map(flag => motion_of(flag.concern)))
+  in_doubt = labels_in_doubt(assembly.flags)
   var text = "REGISTER OF DECISIONS\n"
   if assembly.motions.is_empty() { text.add("\nNo motions.\n") }
   for business in assembly.motions {
@@ -28,6 +28,14 @@ pub fn describe_floor(assembly: Assembly) -> Text {
   question = business.question()
   if question is :motion { return "{present}; pending: {motion}" }
   "{present}; pending: {describe_question(question)} of {motion}"
+}
+
+fn labels_in_doubt(flags: [Flag]) -> Set<Text> {
+  claim every label: Text {
+    result.has(label) == any flag in flags { is_about(flag, label) }
+  }
+
+  Set.of(flags.filter_map(flag => motion_of(flag.concern)))
 }
 
 fn motion_of(concern: Concern) -> Text? {

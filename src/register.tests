@@ -30,6 +30,33 @@ test "a wording that was amended back to how it was moved is shown once" {
   expect text.contains("  Wording:  “Pagar.”\n") and not text.contains("As moved")
 }
 
+test "any one flag on a vote puts its motion in doubt, and no other" {
+  marks_on_m2 = each(
+    "[vote: 2 for, 0 against, failed]",
+    "[meeting: 2027-01-10] [resume: M2] [vote: 0 for, 0 against, failed]",
+    "[vote: 1 for, 0 against, casting vote against, passed]",
+    "[vote: 1 for, 0 against, failed]",
+    "[postpone] [vote: 0 for, 1 against, passed]",
+    "[amend: strike «hoy»] {carried}",
+    "[amend: strike «no»] [vote: 0 for, 1 against, failed]",
+    "[amend: add «Hoy.»] [amend: strike «Ayer»] {carried} [withdraw]",
+  )
+
+  lines = register_of(
+    "{opening} [motion: M1, ordinary, «Sí.»] {carried} [motion: M2, ordinary, «no y no»] {marks_on_m2}"
+  )
+    .lines()
+    .map(line => copy line)
+
+  expect lines.count(line => line.starts_with("acta:")) == 1
+  expect lines.filter(line => line.contains("IN DOUBT")) is [heading] and heading.starts_with("M2 ")
+}
+
+test "a slip in the attendance puts no motion in doubt" {
+  text = register_of("{opening} [motion: Zoe, ordinary, «Sí.»] [arrive: Zoe] {carried}")
+  expect text.contains("Zoe is neither") and not text.contains("IN DOUBT")
+}
+
 test "the steps and the flags that the example doesn't have" {
   minutes = """
     [meeting: 2027-01-10, second call] [arrive: Ana Pérez, Eva Castañeda]
