@@ -7,35 +7,80 @@ import ./marks
 import ./register
 
 const rules = """
-  member: 0
-  member: 1
-  member: 2
-  member: 3
-  member: 4
+  member: p0
+  member: p1
+  member: p2
+  member: p3
+  member: p4
+  guest: p5
   kind: ordinary
   quorum: more than 1/2
+  second call quorum: none
   majority: more than 1/2 of votes cast
+  tie: casting vote
   kind: land
   quorum: at least 3/4
+  second call quorum: at least 2/5
   majority: at least 2/3 of members present
   kind: amendment
-  quorum: none
+  quorum: at least 2/5
   majority: at least 1/2 of ballots
+  tie: casting vote
   kind: postponement
   quorum: none
   majority: more than 1/5 of all members
   """
 
-// A question's own letters, and for an amendment, what it does and the letters that it names.
-data Layer { verb: Text, own: Text, named: Text = "" }
+// Those before the guest are the members, and the one after is a stranger.
+const guest = 5
 
-data Item { kind: Text, status: Text, layers: List<Layer>, is_postponing: Bool = false }
+// The same rules, with each quorum worked out by hand for five members.
+table Kind     | quorum: Int | second_quorum: Int | has_casting_vote: Bool | majority: Str {
+  ordinary     | 3           | 0                  | true                   | "more than 1/2 of votes cast"
+  land         | 4           | 2                  | false                  | "at least 2/3 of members present"
+  amendment    | 2           | 2                  | true                   | "at least 1/2 of ballots"
+  postponement | 0           | 0                  | false                  | "more than 1/5 of all members"
+}
+
+data Ballots { yes: Int, no: Int, blank: Int, casting: Text? }
+
+// Counts up to the fewest votes in favor that would be enough.
+fn Kind.needed(self, ballots: Ballots, here: Int) -> Int {
+  var votes = 1
+  loop {
+    is_enough = match self {
+      :ordinary => 2 * votes > ballots.yes + ballots.no
+      :land => 3 * votes >= 2 * here
+      :amendment => 2 * votes >= ballots.yes + ballots.no + ballots.blank
+      :postponement => votes >= 2
+    }
+
+    if is_enough { return votes }
+    votes += 1
+  }
+}
+
+// A question's own letters, and for an amendment, what it does and the letters that it names.
+data Layer { verb: Text, own: Text, named: Text = "", number: Int = 0 }
+
+data Item {
+  kind: Kind,
+  as_moved: Text,
+  layers: List<Layer>,
+  status: Text = "pending",
+  is_postponing: Bool = false,
+  amendments_moved: Int = 0,
+  is_in_doubt: Bool = false,
+  history: List<Text> = [],
+}
 
 data Model {
-  minutes: List<Text> = ["[meeting: 2027-01-10] [arrive: 0, 1, 2, 3, 4]"],
+  minutes: List<Text> = ["[meeting: 2027-01-10] [arrive: p0, p1, p2, p3, p4]"],
+  year: Int = 2027,
+  is_second_call: Bool = false,
   present: List<Int> = [0, 1, 2, 3, 4],
   items: List<Item> = [],
-  flagged_lines: List<Int> = [],
+  flags: List<Text> = [],
 }
 
 fn pick(choices: [Str]) -> Text { choices[Sim.below(choices.size)] }
@@ -48,74 +93,142 @@ fn letters(most: Int) -> Text {
 
 fn spelled(letters: Str) -> Text { letters.char_list().map(c => "{c}").join(" ") }
 
-fn amended(beneath: Str, layer: Layer) -> Text? {
-  if layer.verb == "add" { return "{beneath}{layer.own}" }
-  if layer.verb == "substitute" { return layer.own }
+fn quoted(letters: Str) -> Text { "“{spelled(letters)}”" }
+
+// Returns the amended letters, or none and why.
+fn amended(beneath: Str, layer: Layer) -> (Text?, Str) {
+  if layer.verb == "add" { return ("{beneath}{layer.own}", "") }
+  if layer.verb == "substitute" { return (layer.own, "") }
   named = if layer.verb == "strike" { layer.own } else { layer.named }
   var places = 0
   for at in 0..beneath.size {
     if beneath.bytes[at..].starts_with(named) { places += 1 }
   }
 
-  if places != 1 or named.is_empty() { return none }
-  match layer.verb {
-    "strike" => beneath.replace(named, "")
-    "replace" => beneath.replace(named, layer.own)
-    "after" => beneath.replace(named, "{named}{layer.own}")
-    else => beneath.replace(named, "{layer.own}{named}")
+  if places == 0 or named.is_empty() { return (none, "aren't in the wording beneath it") }
+  if places > 1 {
+    return (none, "are in more than one place, so quote more of them")
+  }
+
+  new = match layer.verb {
+    "strike" => ""
+    "replace" => "{layer.own}"
+    "after" => "{named}{layer.own}"
+    else => "{layer.own}{named}"
+  }
+
+  (beneath.replace(named, new), "")
+}
+
+// Gives the amendment as both the minutes and the register word it.
+fn Layer.change(self) -> Text {
+  match @verb {
+    "replace" => "strike {quoted(@named)} and insert {quoted(@own)}"
+    "after" | "before" => "insert {quoted(@own)} {@verb} {quoted(@named)}"
+    else => "{@verb} {quoted(@own)}"
   }
 }
 
-fn Model.flag(edit self) { @flagged_lines.push(@minutes.size) }
+fn Item.amendment(self, level: Size) -> Text {
+  parent = if level > 1 { " to amendment {@layers[level - 1].number}" } else { "" }
+  "amendment {@layers[level].number}{parent} ({@layers[level].change()})"
+}
+
+fn Item.question(self) -> Text {
+  if @is_postponing { return "the postponement" }
+  if @layers.size > 1 { @amendment(@layers.size - 1) } else { "the motion" }
+}
+
+fn Item.voting_kind(self) -> Kind {
+  if @is_postponing { :postponement } else if @layers.size > 1 { :amendment } else { @kind }
+}
+
+fn Model.floor(self) -> Size? { @items.find_where(item => item.status == "pending") }
+
+fn Model.flag(edit self, message: Str) { @flags.push("acta:{@minutes.size}: {message}") }
+
+fn Model.doubt(edit self, at: Size, message: Str) {
+  subject = match @items[at].voting_kind() {
+    :postponement => "the postponement of M{at}"
+    :amendment => "amendment {@items[at].layers[@items[at].layers.size - 1].number} of M{at}"
+    :ordinary | :land => "M{at}"
+  }
+
+  @flag("{subject}: {message}")
+  @items[at].is_in_doubt = true
+}
+
+fn Model.record(edit self, at: Size, step: Str) {
+  entry = "{@year}-01-10 acta:{@minutes.size}: {step}"
+  @items[at].history.push(entry)
+}
 
 fn Model.come_or_go(edit self) {
-  person = Sim.below(6)  // The last is a stranger.
-  if @present.find(person) is some(at) {
-    @minutes.push("[leave: {person}]")
-    _ = @present.remove(at)
-  } else {
-    @minutes.push("[arrive: {person}]")
-    if person < 5 { @present.push(person) } else { @flag() }
+  verb = pick(["arrive", "leave"])
+  people = List.filled_by(1 + Sim.below(3), _ => Sim.below(guest + 2))
+  letter = pick(["p", "P"])
+  @minutes.push("[{verb}: {people.map(person => "{letter}{person}").join(", ")}]")
+  for person in people {
+    name = "{letter}{person}"
+    if person == guest { continue }
+    if person > guest {
+      @flag("{name} is neither a member nor a guest, and isn't counted")
+    } else if verb == "arrive" {
+      if @present.has(person) {
+        @flag("{name} arrives, but was already present")
+      } else {
+        @present.push(person)
+      }
+    } else {
+      if not @present.has(person) { @flag("{name} leaves, but wasn't present") }
+      @present.retain(other => other != person)
+    }
   }
 }
 
+// The next meeting is on the same date or a year later, and some of the members come.
 fn Model.meet_again(edit self) {
-  @minutes.push("[meeting: 2027-01-10] [arrive: 0, 1, 2, 3]")
-  @present = [0, 1, 2, 3]
-  for edit item in @items {
-    if item.status == "pending" { item.status = "unfinished" }
-    item.is_postponing = false
+  years_later = Sim.below(2)
+  @is_second_call = Sim.below(2) == 0
+  @present = List.filled_by(5 - Sim.below(5), person => person)
+  call = if @is_second_call { ", second call" } else { "" }
+  names = @present.map(person => "p{person}").join(", ")
+  @minutes.push("[meeting: {@year + years_later}-01-10{call}] [arrive: {names}, p{guest}]")
+  if @floor() is some(at) {
+    @record(at, "still pending when the next meeting opened")
+    @items[at].status = "unfinished"
+    @items[at].is_postponing = false
   }
+
+  @year += years_later
 }
 
 fn Model.take_up_business(edit self) {
   waiting = @items.find_where(item => item.status is "postponed" | "unfinished")
   if waiting is some(at) and Sim.below(2) == 0 {
-    @minutes.push("[resume: M{at}]")
+    @minutes.push("[resume: {pick(["M", "m"])}{at}]")
     @items[at].status = "pending"
+    @record(at, "resumed")
   } else {
-    kind = pick(["ordinary", "land"])
+    kind = if Sim.below(2) == 0 { Kind.ordinary } else { Kind.land }
     own = letters(5)
-    @minutes.push("[motion: M{@items.size}, {kind}, «{spelled(own)}»]")
-    @items.push(Item { kind, status: "pending", layers: [Layer { verb: "move", own }] })
+    @minutes.push("[motion: M{@items.size}, {kind.name}, «{spelled(own)}»]")
+    @items.push(Item { kind, as_moved: own, layers: [Layer { verb: "move", own }] })
+    @record(@items.size - 1, "moved")
   }
 }
 
 fn Model.amend(edit self, at: Size) {
+  @items[at].amendments_moved += 1
   verb = pick(["strike", "replace", "after", "before", "add", "substitute"])
-  layer = Layer { verb, own: letters(3), named: letters(2) }
-  (own, named) = ("«{spelled(layer.own)}»", "«{spelled(layer.named)}»")
-  @minutes.push(match verb {
-    "replace" => "[amend: strike {named} insert {own}]"
-    "after" | "before" => "[amend: insert {own} {verb} {named}]"
-    else => "[amend: {verb} {own}]"
-  })
-
+  layer = Layer { verb, own: letters(3), named: letters(2), number: @items[at].amendments_moved }
+  @minutes.push("[amend: {layer.change()}]")
   @items[at].layers.push(layer)
 }
 
 fn Model.withdraw(edit self, at: Size) {
   @minutes.push("[withdraw]")
+  @record(at, "{@items[at].question()} was withdrawn")
   edit item = @items[at]
   if item.is_postponing {
     item.is_postponing = false
@@ -126,56 +239,120 @@ fn Model.withdraw(edit self, at: Size) {
   }
 }
 
-fn Model.vote(edit self, at: Size) {
-  (yes, no, blank) = (Sim.below(5), Sim.below(3), Sim.below(2))
-  recorded = pick(["passed", "failed"])
-  @minutes.push("[vote: {yes} for, {no} against, {blank} abstaining, {recorded}]")
+fn draw_ballots() -> Ballots {
+  yes = Sim.below(5)
+  no = if Sim.below(4) == 0 { yes } else { Sim.below(2) }
+  has_casting_vote = Sim.below(if yes == no { 2 } else { 8 }) == 0
+  casting: Text? = if has_casting_vote { pick(["for", "against"]) } else { none }
+  Ballots { yes, no, blank: Sim.below(2), casting }
+}
 
-  var item = copy @items[at]
-  here = @present.size
-  (is_quorate, is_enough) = if item.is_postponing {
-    (true, yes >= 2)
-  } else if item.layers.size > 1 {
-    (true, yes >= no + blank)
-  } else if item.kind == "land" {
-    (here >= 4, 3 * yes >= 2 * here)
-  } else {
-    (here >= 3, yes > no)
+fn Ballots.as_marked(self) -> Text {
+  casting = if @casting is some(side) { ", casting vote {side}" } else { "" }
+  "{@yes} for, {@no} against, {@blank} abstaining{casting}"
+}
+
+// Flags what is wrong with a count. Returns its outcome and its details, in the register's words.
+fn Model.count(edit self, at: Size, ballots: Ballots) -> (Text, Text) {
+  kind = @items[at].voting_kind()
+  (here, cast) = (@present.size, ballots.yes + ballots.no + ballots.blank)
+  quorum = if @is_second_call { kind.second_quorum } else { kind.quorum }
+  if cast > here {
+    @doubt(at, "more ballots ({cast}) than members present ({here})")
   }
 
-  is_valid = is_quorate and yes + no + blank <= here
-  has_passed = is_valid and is_enough and yes > 0
-  if yes + no + blank > here { @flag() }
-  if not is_quorate { @flag() }
-  if has_passed != (recorded == "passed") { @flag() }
+  if here < quorum {
+    @doubt(at, "no quorum, with {here} present and {quorum} needed")
+  }
 
-  if item.is_postponing {
-    item.is_postponing = false
-    if recorded == "passed" { item.status = "postponed" }
-  } else if item.layers.size > 1 {
-    layer = item.layers.pop() else panic("there are two layers")
-    edit beneath = item.layers[item.layers.size - 1]
-    match amended(beneath.own, layer) {
-      some(text) => if has_passed { beneath.own = text }
-      none => @flag()
+  var support = ballots.yes
+  if ballots.casting is some(side) {
+    if not kind.has_casting_vote {
+      @doubt(at, "the casting vote is ignored, since the rule doesn't give one")
+    } else if ballots.yes != ballots.no or ballots.yes == 0 {
+      @doubt(at, "the casting vote is ignored, since there was no tie to break")
+    } else {
+      support = if side == "for" { support + 1 } else { 0 }
     }
-  } else {
-    item.status = if has_passed { "adopted" } else if is_valid { "rejected" } else { "void" }
   }
 
-  @items[at] = item
+  details = "{ballots.as_marked()}; {here} of 5 present"
+  if cast > here or here < quorum { return ("had a void vote", details) }
+  needed = kind.needed(ballots, here)
+  (
+    if support >= needed { "passed" } else { "failed" },
+    "{details}; needed {needed} ({kind.majority})",
+  )
+}
+
+fn Model.vote(edit self, at: Size) {
+  (ballots, recorded) = (draw_ballots(), pick(["passed", "failed"]))
+  @minutes.push("[vote: {ballots.as_marked()}, {recorded}]")
+  (counted, details) = @count(at, ballots)
+  if (counted == "passed") != (recorded == "passed") {
+    @doubt(at, "recorded as {recorded}, but it {counted}: {details}")
+  }
+
+  var step = "{@items[at].question()} {counted}"
+  if counted != recorded {
+    verb = if @items[at].is_postponing { "is taken as recorded:" } else { "was recorded as" }
+    step.add(", but {verb} {recorded}")
+  }
+
+  top = @items[at].layers.size - 1
+  if @items[at].is_postponing {
+    @items[at].is_postponing = false
+    if recorded == "passed" { @items[at].status = "postponed" }
+  } else if top > 0 {
+    (new, why_not) = amended(@items[at].layers[top - 1].own, @items[at].layers[top])
+    if new is some(text) {
+      if counted == "passed" { @items[at].layers[top - 1].own = text }
+    } else {
+      @doubt(at, "the words that it names {why_not}")
+      step.add(", and doesn't fit the wording, which is unchanged")
+    }
+
+    _ = @items[at].layers.pop()
+  } else {
+    @items[at].status = match counted {
+      "passed" => "adopted"
+      "failed" => "rejected"
+      else => "void"
+    }
+  }
+
+  @record(at, "{step}\n      {details}")
 }
 
 fn Model.step(edit self) {
   choice = Sim.below(20)
   if choice == 19 { return @meet_again() }
   if choice >= 16 { return @come_or_go() }
-  at = @items.find_where(item => item.status == "pending") else return @take_up_business()
+  at = @floor() else return @take_up_business()
   if choice == 15 { return @withdraw(at) }
   if choice < 8 or @items[at].is_postponing { return @vote(at) }
   if choice < 14 { return @amend(at) }
   @minutes.push("[postpone]")
   @items[at].is_postponing = true
+}
+
+fn Model.register(self) -> Text {
+  var lines: List<Text> = ["REGISTER OF DECISIONS", ""]
+  if @items.is_empty() { lines.append(["No motions.", ""]) }
+  for at, item in @items {
+    date = item.history[item.history.size - 1].cut(' ').0
+    doubt = if item.is_in_doubt { ", IN DOUBT (see the flags)" } else { "" }
+    lines.push("M{at} ({item.kind.name}): {item.status.upper_ascii()} on {date}{doubt}")
+    lines.push("  Wording:  {quoted(item.layers[0].own)}")
+    if item.layers[0].own != item.as_moved { lines.push("  As moved: {quoted(item.as_moved)}") }
+    for level in 1..item.layers.size { lines.push("  Waiting:  {item.amendment(level)}") }
+    if item.is_postponing { lines.push("  Waiting:  the postponement") }
+    for entry in item.history { lines.push("  {entry}") }
+    lines.push("")
+  }
+
+  if @flags.is_empty() { lines.push("No flags.") } else { lines.append(["FLAGS", ""]) }
+  (lines + @flags).join("\n") + "\n"
 }
 
 fn register_of(minutes: Str) -> Text {
@@ -188,18 +365,7 @@ test "the register agrees with a plain model" (steps: u8) {
   var model = Model {}
   for _ in 0..steps { model.step() }
 
-  text = register_of(model.minutes.join("\n"))
-  lines = text.lines()
-  headings = lines.filter(line => line.starts_with("M")).map(line => copy line.cut_text(" on ").0)
-  wordings = lines.filter_map(line => line.strip_prefix("  Wording:  "))
-  expect headings.size == model.items.size and wordings.size == model.items.size
-  for at, item in model.items {
-    expect headings[at] == "M{at} ({item.kind}): {item.status.upper_ascii()}"
-    expect wordings[at] == "“{spelled(item.layers[0].own)}”"
-  }
-
-  expect lines.filter_map(line => line.strip_prefix("acta:")?.cut(':').0.to_int())
-    == model.flagged_lines
+  expect register_of(model.minutes.join("\n")) == model.register()
 }
 
 const example_rules: Str = embed "../example/rules.txt"
