@@ -1,3 +1,5 @@
+import sim
+
 fn amended(text: Str, take change: Change, own: Str) -> Text {
   Amendment { change, wording: Wording(own) }.applied_to(Wording(text)).text()
 }
@@ -37,4 +39,34 @@ test "an amendment may have lost all of its own words" {
   expect amended(motion, :replace(Wording("viejo")), "") == "Reparar el camino."
   expect amended(motion, each(Change.add, :insert_after(Wording("el"))), "") == motion
   expect amended(motion, :strike, "") fails :missing
+}
+
+// Draws words and marks with any spacing, however odd.
+fn jumble(most: Int) -> Wording {
+  pieces = ["1", "5", "a", " ", " ", ",", ".", "-", "/", "’", "+", ";", "$", "\""]
+  Wording(List.filled_by(1 + Sim.below(most), _ => pieces[Sim.below(pieces.size)]).join(""))
+}
+
+fn place_of(wording: Wording, phrase: Wording) -> Text {
+  "{wording.locate(phrase)}" catch misfit { "{misfit.name}" }
+}
+
+// The secretary quotes from the printed wording, and can't see how it was put together.
+test "an amended wording is matched just as if it had been moved that way" (rounds: u8) {
+  var wording = jumble(8)
+  for _ in 0..rounds % 16 {
+    (named, own) = (jumble(2), jumble(3))
+    changes = [Change.strike, :replace(named), :insert_after(named), :insert_before(named), :add]
+    wording = Amendment { change: changes[Sim.below(changes.size)], wording: own }.applied_to(
+      wording
+    ) catch _ {
+      continue
+    }
+
+    as_printed = Wording(wording.text())
+    expect wording.words == as_printed.words
+    for phrase in [named, own, as_printed] {
+      expect place_of(wording, phrase) == place_of(as_printed, phrase)
+    }
+  }
 }

@@ -1,5 +1,6 @@
 // Writes random minutes, and works out by a plain model what the register has to say of them. The
-// model uses nothing of the program's. Its words are single letters, so that phrases often repeat.
+// model uses nothing of the program's. It keeps each word or punctuation mark as one letter, and
+// has few of them, so that phrases often repeat.
 import sim
 import ./assembly { Assembly }
 import ./bylaws
@@ -87,11 +88,43 @@ fn pick(choices: [Str]) -> Text { choices[Sim.below(choices.size)] }
 
 fn letters(most: Int) -> Text {
   var text = ""
-  for _ in 0..=Sim.below(most) { text.add(pick(["a", "b", "c", "d"])) }
+  for _ in 0..=Sim.below(most) {
+    text.add(
+      if Sim.below(2) == 0 {
+        pick(["a", "b"])
+      } else {
+        pick(["A", "1", "5", "n", ",", ".", "?", "$", "!"])
+      }
+    )
+  }
+
   text
 }
 
-fn spelled(letters: Str) -> Text { letters.char_list().map(c => "{c}").join(" ") }
+// Spaces the words as a typist would. The number "1,5" is one word, though 1, 5 and the comma are
+// too.
+fn spelled(letters: Str) -> Text {
+  var text = "", follows_opening = true
+  for letter in letters.chars {
+    if not follows_opening and letter is not ',' | '.' | '?' { text.add(" ") }
+    text.add(match letter {
+      'n' => "1,5"
+      '!' => "¿"
+      else => "{letter}"
+    })
+
+    follows_opening = letter is '$' | '!'
+  }
+
+  text
+}
+
+// Mostly draws a phrase that is there, since few random ones would be.
+fn phrase_for(beneath: Str) -> Text {
+  if beneath.is_empty() or Sim.below(4) == 0 { return letters(2) }
+  start = Sim.below(beneath.size)
+  beneath[start..].first_bytes(1 + Sim.below(3))
+}
 
 fn quoted(letters: Str) -> Text { "“{spelled(letters)}”" }
 
@@ -221,7 +254,9 @@ fn Model.take_up_business(edit self) {
 fn Model.amend(edit self, at: Size) {
   @items[at].amendments_moved += 1
   verb = pick(["strike", "replace", "after", "before", "add", "substitute"])
-  layer = Layer { verb, own: letters(3), named: letters(2), number: @items[at].amendments_moved }
+  named = phrase_for(@items[at].layers[@items[at].layers.size - 1].own)
+  own = if verb == "strike" { copy named } else { letters(3) }
+  layer = Layer { verb, own, named, number: @items[at].amendments_moved }
   @minutes.push("[amend: {layer.change()}]")
   @items[at].layers.push(layer)
 }
@@ -355,17 +390,30 @@ fn Model.register(self) -> Text {
   (lines + @flags).join("\n") + "\n"
 }
 
-fn register_of(minutes: Str) -> Text {
-  var assembly = Assembly(bylaws.parse("rules", rules))
-  for mark in marks.parse("acta", minutes) { assembly.follow(mark) }
-  register.write(assembly)
+fn Model.trace(self) -> Text {
+  at = @floor() else return "{@present.size} present; nothing is pending"
+  item = @items[at]
+  question = if item.question() == "the motion" { "" } else { "{item.question()} of " }
+  "{@present.size} present; pending: {question}M{at} {quoted(item.layers[0].own)}"
 }
 
-test "the register agrees with a plain model" (steps: u8) {
-  var model = Model {}
-  for _ in 0..steps { model.step() }
+test "the trace and the register agree with a plain model" (steps: u8) {
+  var model = Model {}, expected_trace: List<Text> = [model.trace()]
+  for _ in 0..steps {
+    model.step()
+    expected_trace.push(model.trace())
+  }
 
-  expect register_of(model.minutes.join("\n")) == model.register()
+  // Keeps what is pending at the end of each line.
+  var assembly = Assembly(bylaws.parse("rules", rules))
+  var floors = List<Text>.filled(model.minutes.size, "")
+  for mark in marks.parse("acta", model.minutes.join("\n")) {
+    assembly.follow(mark)
+    floors[mark.place.line - 1] = register.describe_floor(assembly)
+  }
+
+  expect floors == expected_trace
+  expect register.write(assembly) == model.register()
 }
 
 const example_rules: Str = embed "../example/rules.txt"
