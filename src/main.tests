@@ -31,6 +31,24 @@ test "minutes with nothing to flag exit with 0" with scenarios {
   })
 }
 
+test "any one flag is printed, and exits with 1" with scenarios {
+  (marks, flag) = each(
+    ("[arrive: Zoe]", "Zoe is neither a member nor a guest, and isn't counted"),
+    ("[vote: 2 for, 0 against, failed]", "M1: more ballots (2) than members present (1)"),
+    (
+      "[amend: strike «hoy»] [vote: 1 for, 0 against, passed]",
+      "amendment 1 of M1: the words that it names aren't in the wording beneath it",
+    ),
+  )
+
+  opening = "[meeting: 2027-01-10, second call] [arrive: Ana Pérez] [motion: M1, ordinary, «Sí.»]"
+  with_tool(() => {
+    write_file("acta", "{opening}\n{marks}")
+    result = run_command("rules.txt acta")
+    expect result.exit_code == 1 and result.stdout.ends_with("\nFLAGS\n\nacta:2: {flag}\n")
+  })
+}
+
 test "files saved on Windows give the same register" with scenarios {
   with_tool(() => {
     for (name, text) in [("rules.txt", rules), ("enero.txt", january)] {

@@ -31,3 +31,9 @@ expect_text err 'no such file or folder'
 
 expect_exit 0 "$PROGRAM" --help
 expect_text out usage
+
+# A register that couldn't be written must not pass for a clean one.
+if [ -w /dev/full ]; then
+  expect_exit 3 sh -c '"$PROGRAM" rules.txt enero.txt > /dev/full'
+  expect_text err 'the register is incomplete'
+fi
