@@ -65,6 +65,11 @@ test "the spaces at a seam follow the punctuation" {
   expect replaced("pagar $500 hoy", "$", "") == "pagar 500 hoy"
 }
 
+test "each opening mark sticks to the next word, and each closing mark to the last" {
+  for mark in "([¿¡«“‘$".chars { expect replaced("a b c", "b", "{mark}") == "a {mark}c" }
+  for mark in ")]?!»”’%.,;:…".chars { expect replaced("a b c", "b", "{mark}") == "a{mark} c" }
+}
+
 test "any text reads back as it was written, apart from its spaces" (text: Text) {
   composed = unicode.nfc(text)
   expect Wording(text).text() == unicode.words(composed).join(" ")
