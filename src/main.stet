@@ -1,6 +1,8 @@
 // minutes RULES MINUTES...
 //
 // Reads the files and prints the register. This is the only module that uses ports.
+must only panic explicitly
+
 import cli
 import io
 import printf

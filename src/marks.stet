@@ -38,6 +38,10 @@ table Keyword | form: Str {
 // Reads one file of minutes. It has to begin a meeting, so that nobody is counted as present
 // because the file before it left them there.
 pub fn parse(file: Str, minutes: Str) -> List<Mark> {
+  claim if succeeds {
+    result.first() is some(first) and first.event is :meeting(_, _)
+  }
+
   var marks = List<Mark>()
   for found in narrative.find_marks(file, minutes) {
     marks.push(Mark { place: found.place, event: parse_event(found.text, found.place) })
@@ -111,16 +115,19 @@ fn parse_amendment(details: Str) -> Amendment? {
   for quotation in outline.quotations { quoted.push(try parse_wording(quotation)) }
 
   frame = outline.frame.lower_ascii().replace(",", " ").words().list().join(" ")
-  match frame {
-    `strike "` => Amendment { change: :strike, wording: quoted[0] }
-    `strike " insert "` | `strike " and insert "` => Amendment {
-      change: :replace(quoted[0]),
-      wording: quoted[1],
+  match (frame, quoted) {
+    (`strike "`, [wording]) => Amendment { change: :strike, wording }
+    (`strike " insert "` | `strike " and insert "`, [phrase, wording]) => Amendment {
+      change: :replace(phrase),
+      wording,
     }
-    `insert " after "` => Amendment { change: :insert_after(quoted[1]), wording: quoted[0] }
-    `insert " before "` => Amendment { change: :insert_before(quoted[1]), wording: quoted[0] }
-    `add "` => Amendment { change: :add, wording: quoted[0] }
-    `substitute "` => Amendment { change: :substitute, wording: quoted[0] }
+    (`insert " after "`, [wording, phrase]) => Amendment { change: :insert_after(phrase), wording }
+    (`insert " before "`, [wording, phrase]) => Amendment {
+      change: :insert_before(phrase),
+      wording,
+    }
+    (`add "`, [wording]) => Amendment { change: :add, wording }
+    (`substitute "`, [wording]) => Amendment { change: :substitute, wording }
     else => none
   }
 }
