@@ -119,7 +119,7 @@ pub fn Business.leave_unfinished(edit self, stamp: Stamp) {
 
 pub fn Business.resume(edit self, stamp: Stamp) {
   require not @status.is_final
-  claim identical(@motion, old @motion)
+  claim @status is :pending and identical(@motion, old @motion)
 
   @status = :pending
   @history.push(Entry { stamp, step: :resumed })

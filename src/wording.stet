@@ -155,6 +155,10 @@ pub fn Wording.locate(self, phrase: Wording) -> Size {
 pub fn Wording.spliced(self, start: Size, end: Size, new: Wording) -> Wording {
   require start <= end <= @words.size
   claim result.words == @words[..start] + new.words + @words[end..]
+  claim every at, was in @layouts[..start] + new.layouts + @layouts[end..] {
+    result.layouts[at].shape == was.shape
+      and (at == start or at == start + new.words.size or result.layouts[at] == was)
+  }
 
   words = @words[..start] + new.words + @words[end..]
   var layouts = @layouts[..start] + new.layouts + @layouts[end..]
