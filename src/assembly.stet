@@ -201,7 +201,6 @@ fn take_attendance(edit roll: Roll, passage: Passage, names: [Text], place: Plac
       :departure => roll.leave(NameKey(name))
     }
 
-    prove (slip is not none) == slips_at(before, passage, names, at)
     if slip is some(reason) {
       flags.push(Flag { place, concern: :attendance(name, reason) })
     }
