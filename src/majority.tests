@@ -61,3 +61,12 @@ test "a casting vote counts only in a tie, and only if the rule gives one" {
   expect rule.outcome(room, Tally { ..tally(0, 0), casting: :in_favor }) == :failed
   expect simple.outcome(room, Tally { ..tally(6, 6), casting: :in_favor }) == :failed
 }
+
+test "a casting vote doesn't carry a question that the votes against are enough to block" {
+  rule = Rule { ..simple, majority: two_thirds, base: each(Base.all), has_casting_vote: true }
+  four = Room { members: 4, present: 4, call: :first }
+  expect rule.outcome(four, Tally { ..tally(2, 2), casting: :in_favor }) == :failed
+
+  unanimous = Rule { ..rule, majority: Share { is_strict: false, numerator: 1, denominator: 1 } }
+  expect unanimous.outcome(four, Tally { ..tally(1, 1), casting: :in_favor }) == :failed
+}
