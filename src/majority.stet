@@ -137,6 +137,14 @@ pub fn Rule.outcome(self, room: Room, tally: Tally) -> Outcome {
     tally.in_favor >= tally.against
   }
 
+  // Whatever the base, those against can't be overruled: the side that wins has the rule's share of
+  // the votes on the two sides, even when one of them is a casting vote.
+  claim if result is :passed {
+    is_tie_broken = tally.in_favor == tally.against and tally.casting == :in_favor
+    ayes = tally.in_favor + if is_tie_broken { 1 } else { 0 }
+    if room.present <= room.members { reaches(ayes, @majority, ayes + tally.against) }
+  }
+
   if tally.ballots() > room.present or room.present < @members_needed(room) { return :void }
 
   var support = tally.in_favor
