@@ -31,8 +31,10 @@
 - Names, labels and kinds are compared without regard to case or spacing, but accents count. A name
   can't have a comma or a `#` in it.
 - A proxy is marked as the arrival of the member whom they stand for.
-- A casting vote for adds one vote to that side, which must then still reach the majority. A casting
-  vote against defeats the question. Neither counts as a ballot. 0 to 0 is no tie.
+- A casting vote for adds one vote to that side, which must then still reach the majority, both of
+  the rule's base and of the votes on the two sides. So 2 to 2 and a casting vote is 3 of 5, and
+  short of 2/3. A casting vote against defeats the question. Neither counts as a ballot. 0 to 0 is
+  no tie.
 - In a wording, each run of spaces and line breaks becomes one space, and accents are composed
   (NFC). Where an amendment joins words, the space between them follows the punctuation.
 - `. , : / - '` between two letters or digits are part of the word, so "500" isn't found in "1,500".

@@ -65,7 +65,10 @@ pub spec fn has_majority(rule: Rule, room: Room, tally: Tally) -> Bool {
 
   if tally.in_favor == 0 { return false }
   if rule.has_casting_vote and tally.in_favor == tally.against and tally.casting is some(side) {
-    return side is :in_favor and reaches(tally.in_favor + 1, rule.majority, whole)
+    ayes = tally.in_favor + 1
+    return side is :in_favor
+      and reaches(ayes, rule.majority, whole)
+      and reaches(ayes, rule.majority, ayes + tally.against)
   }
 
   reaches(tally.in_favor, rule.majority, whole)
@@ -83,8 +86,11 @@ pub spec fn has_stray_casting_vote(rule: Rule, tally: Tally) -> Bool {
     and (not rule.has_casting_vote or tally.in_favor != tally.against or tally.against == 0)
 }
 
+// What a share is taken of: at most a Size of people, and a casting vote.
+pub type Whole = Int where 0 <= it <= (1 << 56) + 1
+
 // Returns the fewest people, out of `whole`, who make up this share.
-pub fn Share.fewest_of(self, whole: Size) -> Int {
+pub fn Share.fewest_of(self, whole: Whole) -> Int {
   claim every part: Int { (part >= result) == reaches(part, self, whole) }
 
   scaled = i128(whole) * @numerator
@@ -109,18 +115,22 @@ pub fn Rule.members_needed(self, room: Room) -> Int {
 pub fn Rule.votes_needed(self, room: Room, tally: Tally) -> Int {
   require tally.ballots() <= room.present
 
-  whole = match @base {
+  var whole: Whole = match @base {
     :votes_cast => tally.in_favor + tally.against
     :ballots => tally.in_favor + tally.against + tally.abstaining
     :members_present => room.present
     :all_members => room.members
   }
 
+  // A casting vote is one more vote cast, and no share is taken of fewer than those.
+  if @casting_side(tally) is not none { whole = max(whole, tally.in_favor + tally.against + 1) }
   max(@majority.fewest_of(whole), 1)
 }
 
-pub fn Rule.allows_casting_vote(self, tally: Tally) -> Bool {
-  @has_casting_vote and tally.in_favor == tally.against and tally.in_favor > 0
+// Returns the side that has the casting vote, or none if there is none that counts.
+pub fn Rule.casting_side(self, tally: Tally) -> Side? {
+  is_tie = tally.in_favor == tally.against and tally.in_favor > 0
+  if @has_casting_vote and is_tie { tally.casting } else { none }
 }
 
 pub fn Rule.outcome(self, room: Room, tally: Tally) -> Outcome {
@@ -148,7 +158,7 @@ pub fn Rule.outcome(self, room: Room, tally: Tally) -> Outcome {
   if tally.ballots() > room.present or room.present < @members_needed(room) { return :void }
 
   var support = tally.in_favor
-  if @allows_casting_vote(tally) and tally.casting is some(side) {
+  if @casting_side(tally) is some(side) {
     if side is :against { return :failed }
     support += 1
   }

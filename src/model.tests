@@ -45,14 +45,16 @@ table Kind     | quorum: Int | second_quorum: Int | has_casting_vote: Bool | maj
 
 data Ballots { yes: Int, no: Int, blank: Int, casting: Text? }
 
-// Counts up to the fewest votes in favor that would be enough.
-fn Kind.needed(self, ballots: Ballots, here: Int) -> Int {
+// Counts up to the fewest votes in favor that would be enough. Any casting vote is one of those
+// that are `on_both_sides`.
+fn Kind.needed(self, ballots: Ballots, on_both_sides: Int, here: Int) -> Int {
   var votes = 1
   loop {
     is_enough = match self {
-      :ordinary => 2 * votes > ballots.yes + ballots.no
+      :ordinary => 2 * votes > on_both_sides
       :land => 3 * votes >= 2 * here
-      :amendment => 2 * votes >= ballots.yes + ballots.no + ballots.blank
+      :amendment =>
+        2 * votes >= on_both_sides and 2 * votes >= ballots.yes + ballots.no + ballots.blank
       :postponement => votes >= 2
     }
 
@@ -300,7 +302,7 @@ fn Model.count(edit self, at: Size, ballots: Ballots) -> (Text, Text) {
     @doubt(at, "no quorum, with {here} present and {quorum} needed")
   }
 
-  var support = ballots.yes
+  var support = ballots.yes, on_both_sides = ballots.yes + ballots.no
   if ballots.casting is some(side) {
     if not kind.has_casting_vote {
       @doubt(at, "the casting vote is ignored, since the rule doesn't give one")
@@ -308,12 +310,13 @@ fn Model.count(edit self, at: Size, ballots: Ballots) -> (Text, Text) {
       @doubt(at, "the casting vote is ignored, since there was no tie to break")
     } else {
       support = if side == "for" { support + 1 } else { 0 }
+      on_both_sides += 1
     }
   }
 
   details = "{ballots.as_marked()}; {here} of 5 present"
   if cast > here or here < quorum { return ("had a void vote", details) }
-  needed = kind.needed(ballots, here)
+  needed = kind.needed(ballots, on_both_sides, here)
   (
     if support >= needed { "passed" } else { "failed" },
     "{details}; needed {needed} ({kind.majority})",

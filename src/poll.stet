@@ -20,7 +20,7 @@ pub fn Poll.faults(self) -> List<Fault> {
   var faults = List<Fault>()
   if @tally.ballots() > @room.present { faults.push(:too_many_ballots) }
   if @room.present < @rule.members_needed(@room) { faults.push(:no_quorum) }
-  if @tally.casting is not none and not @rule.allows_casting_vote(@tally) {
+  if @tally.casting is not none and @rule.casting_side(@tally) is none {
     faults.push(:stray_casting_vote)
   }
 
