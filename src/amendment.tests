@@ -35,6 +35,22 @@ test "a number that an amendment completes is one word to the next" {
   expect raise.applied_to(twice) fails :ambiguous
 }
 
+test "an amendment doesn't run its words into a neighbor that it didn't name" {
+  expect amended("Cobrar en 2027 5%", :replace(Wording("5")), ".5") == "Cobrar en 2027 .5%"
+  expect amended("Rentar 2 ha", :replace(Wording("2")), ".5") == "Rentar .5 ha"
+  expect amended("en 2027 anual", :insert_before(Wording("anual")), ".5%") == "en 2027 .5% anual"
+  expect amended("en 2027", :add, ".5%") == "en 2027 .5%"
+  expect amended("lotes 12 (norte),140", :strike, "(norte)") == "lotes 12 ,140"
+  expect amended("de $100-$200", :replace(Wording("$200")), "300") == "de $100-300"
+}
+
+test "an insertion may complete the number or the word that it follows, but not mix the two" {
+  expect amended("Pagar $500.", :insert_after(Wording("500")), ",000") == "Pagar $500,000."
+  expect amended("en ejido hoy", :insert_after(Wording("ejido")), ".mx") == "en ejido.mx hoy"
+  expect amended("Cobrar.", :insert_after(Wording("Cobrar")), ".5%") == "Cobrar .5%."
+  expect amended("el ciclo", :insert_after(Wording("ciclo")), "’27") == "el ciclo ’27"
+}
+
 test "an amendment may have lost all of its own words" {
   expect amended(motion, :replace(Wording("viejo")), "") == "Reparar el camino."
   expect amended(motion, each(Change.add, :insert_after(Wording("el"))), "") == motion
