@@ -86,3 +86,26 @@ test "an amended wording is matched just as if it had been moved that way" (roun
     }
   }
 }
+
+// Whatever a space parts from the place that is amended can still be quoted as it was.
+test "an amendment leaves whole the words beyond a space" (is_on_the_left: Bool, _round: u16) {
+  (left, right) = ("first {jumble(3).text()}", "{jumble(3).text()} last")
+  named = sim.one_of([" z ", "(z)", " (z) ", "$z%"])
+  verb = sim.one_of(["strike", "replace", "insert", "add"])
+  (kept, beneath) = match (verb, is_on_the_left) {
+    ("add", _) => (left, left)
+    (_, true) => (left, "{left} {named}{right}")
+    (_, false) => (right, "{left}{named} {right}")
+  }
+
+  change: Change = match verb {
+    "strike" => :strike
+    "replace" => :replace(Wording(named))
+    "insert" if is_on_the_left => :insert_before(Wording(named))
+    "insert" => :insert_after(Wording(named))
+    else => :add
+  }
+
+  own = if change is :strike { copy named } else { jumble(3).text() }
+  expect Wording(amended(beneath, change, own)).locate(Wording(kept)) succeeds
+}
