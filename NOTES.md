@@ -39,6 +39,9 @@
   (NFC). Where an amendment joins words, the space between them follows the punctuation.
 - `. , : / - '` between two letters or digits are part of the word, so "500" isn't found in "1,500".
   That holds too where an amendment brought them together.
+- An amendment doesn't join words that were apart, so changing "5" to ".5" in "2027 5%" gives
+  "2027 .5%". Only `insert … after` may complete what it names, digits with digits (".50" after
+  "500") or letters with letters.
 - Amendments may be stacked to any depth, and may strike all the words beneath them.
 - A motion is ADOPTED, REJECTED, VOID, WITHDRAWN, POSTPONED, UNFINISHED (a later meeting opened while
   it was pending) or PENDING (the minutes end there). The last two aren't flagged.

@@ -60,7 +60,7 @@ pub fn Amendment.applied_to(self, beneath: Wording) -> Wording {
     }
     :insert_after(phrase) => {
       end = beneath.locate(phrase) + phrase.words.size
-      beneath.spliced(end, end, @wording)
+      beneath.spliced(end, end, @wording, may_complete: true)
     }
     :insert_before(phrase) => {
       at = beneath.locate(phrase)

@@ -151,8 +151,23 @@ pub fn Wording.locate(self, phrase: Wording) -> Size {
   found else fail Misfit.missing
 }
 
-// Puts `new` in place of the words in `start..end`. Only the spaces at the seams may change.
-pub fn Wording.spliced(self, start: Size, end: Size, new: Wording) -> Wording {
+// Says that the mark at `at` joins digits to digits or letters to letters, and not one to the
+// other.
+fn Wording.joins_alike_at(self, at: Size) -> Bool {
+  if not @joins_at(at) { return false }
+  @words[at - 1].bytes.last()?.is_digit() == @words[at + 1].bytes.first()?.is_digit()
+}
+
+// Puts `new` in place of the words in `start..end`. Only the spaces at the seams may change. Words
+// that were apart aren't joined, but if `may_complete`, `new` can finish the word before it, as
+// ".50" does "500".
+pub fn Wording.spliced(
+  self,
+  start: Size,
+  end: Size,
+  new: Wording,
+  may_complete: Bool = false,
+) -> Wording {
   require start <= end <= @words.size
   claim result.words == @words[..start] + new.words + @words[end..]
   claim every at, was in @layouts[..start] + new.layouts + @layouts[end..] {
@@ -162,14 +177,23 @@ pub fn Wording.spliced(self, start: Size, end: Size, new: Wording) -> Wording {
 
   words = @words[..start] + new.words + @words[end..]
   var layouts = @layouts[..start] + new.layouts + @layouts[end..]
-  for (seam, old_seam) in [(start, start), (start + new.words.size, end)] {
+  seams = [(start, start), (start + new.words.size, end)]
+  for (seam, old_seam) in seams {
     if 0 < seam < layouts.size {
       layouts[seam].has_space_before =
         @spacing(layouts[seam - 1].shape, layouts[seam].shape, old_seam)
     }
   }
 
-  Wording { words, layouts }
+  var spliced = Wording { words, layouts }
+  for (seam, old_seam) in seams {
+    were_apart = start == end or @layouts.get(old_seam)?.has_space_before == true
+    is_joined = spliced.joins_at(seam - 1) or spliced.joins_at(seam)
+    completes = may_complete and seam == start and spliced.joins_alike_at(seam)
+    if were_apart and is_joined and not completes { spliced.layouts[seam].has_space_before = true }
+  }
+
+  spliced
 }
 
 // Says whether a space goes between `left` and `right`, which now meet just before what was word
