@@ -59,6 +59,28 @@ test "files saved on Windows give the same register" with scenarios {
   })
 }
 
+test "a soft hyphen doesn't hide that a word is in two places" with scenarios {
+  minutes = """
+    [meeting: 2027-01-10, second call] [arrive: Ana Pérez]
+    [motion: M1, ordinary, "Cerrar el ca\u{ad}mino y abrir el camino."]
+    [amend: strike "camino" insert "pozo"] [vote: 1 for, 0 against, passed]
+    """
+
+  with_tool(() => {
+    write_file("acta", minutes)
+    result = run_command("rules.txt acta")
+    expect result.stdout.contains("  Wording:  “Cerrar el camino y abrir el camino.”\n")
+    expect result.stdout.ends_with("are in more than one place, so quote more of them\n")
+  })
+}
+
+test "a zero-width space doesn't put a member on the roll twice" with scenarios {
+  with_tool(() => {
+    write_file("rules.txt", "member: Ana\nmember: Ana\u{200b}")
+    expect run_command("rules.txt enero.txt") == refusal("rules.txt:2: Ana is listed twice")
+  })
+}
+
 test "a refused file gives its place, and no register" with scenarios {
   with_tool(() => {
     expect run_command("rules.txt febrero.txt") == refusal("febrero.txt:5: there is no motion M2")
