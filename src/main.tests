@@ -1,4 +1,5 @@
 // These tests run the real main on a simulated machine.
+import sim
 import server/scenarios { CommandResult, run_command, start_command, write_file }
 
 const rules: Str = embed "../example/rules.txt"
@@ -78,6 +79,23 @@ test "a zero-width space doesn't put a member on the roll twice" with scenarios 
   with_tool(() => {
     write_file("rules.txt", "member: Ana\nmember: Ana\u{200b}")
     expect run_command("rules.txt enero.txt") == refusal("rules.txt:2: Ana is listed twice")
+  })
+}
+
+test "files that look the same give the same register" (positions: List<u16>) with scenarios {
+  with_tool(() => {
+    for (name, text) in [("rules.txt", rules), ("enero.txt", january), ("febrero.txt", february)] {
+      var chars = text.char_list()
+      for position in positions {
+        unseen = sim.one_of(['\u{ad}', '\u{200b}', '\u{2060}', '\u{feff}'])
+        chars.insert(Int(position) % chars.size, unseen)
+      }
+
+      write_file(name, chars.map(c => "{c}").join(""))
+    }
+
+    expect run_command("rules.txt enero.txt febrero.txt")
+      == CommandResult { exit_code: 1, stdout: expected_register }
   })
 }
 
