@@ -35,6 +35,7 @@
   the rule's base and of the votes on the two sides. So 2 to 2 and a casting vote is 3 of 5, and
   short of 2/3. A casting vote against defeats the question. Neither counts as a ballot. 0 to 0 is
   no tie.
+- Soft hyphens, zero-width spaces, word joiners and byte-order marks are dropped from every file.
 - In a wording, each run of spaces and line breaks becomes one space, and accents are composed
   (NFC). Where an amendment joins words, the space between them follows the punctuation.
 - `. , : / - '` between two letters or digits are part of the word, so "500" isn't found in "1,500".

@@ -25,8 +25,15 @@ type Files = List<cli.File> where it.size > 0
 
 Options is cli.Cli { rules as "RULES", minutes as "MINUTES" }
 
-// Some editors begin a file with a byte-order mark.
-fn read(file: cli.File) -> Text { io.read_text(file.path()).trim_prefix("\u{feff}") }
+// Editors leave these in a text, where nobody can see them: the soft hyphen, the zero-width space,
+// the word joiner and the byte-order mark. They would make words differ that look the same.
+const invisibles: List<Text> = ["\u{ad}", "\u{200b}", "\u{2060}", "\u{feff}"]
+
+fn read(file: cli.File) -> Text {
+  var text = io.read_text(file.path())
+  for invisible in invisibles { text = text.replace(invisible, "") }
+  text
+}
 
 fn name_of(file: cli.File) -> Text { printf.replace_control_chars(file.text()) }
 
