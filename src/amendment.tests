@@ -51,6 +51,13 @@ test "an insertion may complete the number or the word that it follows, but not 
   expect amended("el ciclo", :insert_after(Wording("ciclo")), "’27") == "el ciclo ’27"
 }
 
+test "a sign keeps its spaces, whatever punctuation is near" {
+  expect amended("Pagar $500.", :insert_after(Wording("500")), "+ IVA") == "Pagar $500 + IVA."
+  expect amended("(500)", :insert_before(Wording("500")), "IVA +") == "(IVA + 500)"
+  expect amended("Pagar 100 - $20.", :strike, "$") == "Pagar 100 - 20."
+  expect amended("Pagar 500$.", :insert_after(Wording("500$")), "netos") == "Pagar 500$ netos."
+}
+
 test "an amendment may have lost all of its own words" {
   expect amended(motion, :replace(Wording("viejo")), "") == "Reparar el camino."
   expect amended(motion, each(Change.add, :insert_after(Wording("el"))), "") == motion
