@@ -116,3 +116,25 @@ test "an amendment leaves whole the words beyond a space" (is_on_the_left: Bool,
   own = if change is :strike { copy named } else { jumble(3).text() }
   expect Wording(amended(beneath, change, own)).locate(Wording(kept)) succeeds
 }
+
+// Draws things that a typist would put a space between.
+fn spaced_items(fewest: Int) -> List<Text> {
+  items: List<Text> = ["a", "+", "&", "-", "+/-", "$5", "5$", "5%", "-5", "3°", "(a)", `"a"`]
+  List.filled_by(fewest + Sim.below(3), _ => sim.one_of(items))
+}
+
+test "an amendment of whole items reads as if the result had been typed" (_round: u16) {
+  (before, own, after) = (spaced_items(0), spaced_items(1), spaced_items(0))
+  (opening, closing) = (sim.one_of(["", "(", "¿"]), sim.one_of(["", ".", ")", ","]))
+  named: List<Text> = ["z"]
+  (change, middle) = match Sim.below(4) {
+    0 => (Change.strike, List<Text>())
+    1 => (Change.replace(Wording("z")), own)
+    2 => (Change.insert_before(Wording("z")), own + named)
+    else => (Change.insert_after(Wording("z")), named + own)
+  }
+
+  beneath = "{opening}{(before + named + after).join(" ")}{closing}"
+  expect amended(beneath, change, (if change is :strike { named } else { own }).join(" "))
+    == "{opening}{(before + middle + after).join(" ")}{closing}"
+}
