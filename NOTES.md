@@ -38,6 +38,7 @@
 - Soft hyphens, zero-width spaces, word joiners and byte-order marks are dropped from every file.
 - In a wording, each run of spaces and line breaks becomes one space, and accents are composed
   (NFC). Where an amendment joins words, the space between them follows the punctuation.
+  A sign that is attached to no word, as in "+ IVA", is spaced like a word.
 - `. , : / - '` between two letters or digits are part of the word, so "500" isn't found in "1,500".
   That holds too where an amendment brought them together.
 - An amendment doesn't join words that were apart, so changing "5" to ".5" in "2027 5%" gives

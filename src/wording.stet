@@ -10,17 +10,21 @@ pub Wording is Equal
 
 data Layout { shape: Shape, has_space_before: Bool }
 
-// An opening mark sticks to the word after it, and a closing mark to the word before it.
-type Shape = plain | opening | closing | loose
+// An opening mark sticks to the word after it, and a closing mark to the word before it. A free
+// one, like the sign in "500 + IVA", sticks to neither, and a loose one keeps the spaces it finds.
+type Shape = plain | opening | closing | free | loose
 
 // A straight quote or a dash could face either way, so it goes by the words that it's attached to.
 table shape_of_mark(mark: Char, follows_word: Bool, precedes_word: Bool) -> Shape {
+  '$'                             | true                   | false => :closing
   '(' or '[' or '¿' or '¡' or '«' or '“' or '‘' or '$' | _ | _     => :opening
   ')' or ']' or '?' or '!' or '»' or '”' or '’' or '%' | _ | _     => :closing
   '.' or ',' or ';' or ':' or '…' | _                      | _     => :closing
   _                               | false                  | true  => :opening
   _                               | true                   | false => :closing
-  _                               | _                      | _     => :loose
+  '"' or '\''                     | false                  | false => :loose
+  _                               | false                  | false => :free
+  _                               | true                   | true  => :loose
 }
 
 fn is_plain(c: Char) -> Bool { not unicode.is_punctuation_or_symbol(c) }
@@ -30,6 +34,8 @@ table needs_space(left: Shape, right: Shape, had_space: Bool) -> Bool {
   :opening           | _                  | _ => false
   _                  | :closing           | _ => false
   :plain or :closing | :plain or :opening | _ => true
+  :free              | _                  | _ => true
+  _                  | :free              | _ => true
   _                  | _                  | _ => had_space
 }
 
