@@ -54,6 +54,7 @@ test "an insertion may complete the number or the word that it follows, but not 
 test "a sign keeps its spaces, whatever punctuation is near" {
   expect amended("Pagar $500.", :insert_after(Wording("500")), "+ IVA") == "Pagar $500 + IVA."
   expect amended("(500)", :insert_before(Wording("500")), "IVA +") == "(IVA + 500)"
+  expect amended("maíz, 2 ha", :replace(Wording("2")), ".5") == "maíz, .5 ha"
   expect amended("Pagar 100 - $20.", :strike, "$") == "Pagar 100 - 20."
   expect amended("Pagar 500$.", :insert_after(Wording("500$")), "netos") == "Pagar 500$ netos."
 }
@@ -119,7 +120,22 @@ test "an amendment leaves whole the words beyond a space" (is_on_the_left: Bool,
 
 // Draws things that a typist would put a space between.
 fn spaced_items(fewest: Int) -> List<Text> {
-  items: List<Text> = ["a", "+", "&", "-", "+/-", "$5", "5$", "5%", "-5", "3°", "(a)", `"a"`]
+  items: List<Text> = [
+    "a",
+    "+",
+    "&",
+    "-",
+    "+/-",
+    "$5",
+    "5$",
+    "5%",
+    "-5",
+    ".5",
+    "’27",
+    "3°",
+    "(a)",
+    `"a"`,
+  ]
   List.filled_by(fewest + Sim.below(3), _ => sim.one_of(items))
 }
 
