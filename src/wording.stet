@@ -89,15 +89,21 @@ pub fn Wording.text(self) -> Text {
   text
 }
 
+// Says that word `at` is a joining mark with letters or digits right after it, as in .5 or ’27.
+fn Wording.leads_at(self, at: Int) -> Bool {
+  0 <= at < @words.size - 1
+    and @words[at] is "." | "," | ":" | "/" | "-" | "'" | "’"
+    and @layouts[at + 1].shape is :plain
+    and not @layouts[at + 1].has_space_before
+}
+
 // Says that word `at` is a mark that joins the letters or digits on its two sides, as in 1,500.50,
 // 10:30 or k'an.
 fn Wording.joins_at(self, at: Int) -> Bool {
-  0 < at < @words.size - 1
-    and @words[at] is "." | "," | ":" | "/" | "-" | "'" | "’"
+  at > 0
+    and @leads_at(at)
     and @layouts[at - 1].shape is :plain
-    and @layouts[at + 1].shape is :plain
     and not @layouts[at].has_space_before
-    and not @layouts[at + 1].has_space_before
 }
 
 // Why a phrase doesn't pick out one place.
@@ -193,10 +199,15 @@ pub fn Wording.spliced(
 
   var spliced = Wording { words, layouts }
   for (seam, old_seam) in seams {
-    were_apart = start == end or @layouts.get(old_seam)?.has_space_before == true
-    is_joined = spliced.joins_at(seam - 1) or spliced.joins_at(seam)
+    if not (0 < seam < spliced.words.size) { continue }
+    is_insertion = start == end and not new.words.is_empty()
+    were_apart = is_insertion or @layouts.get(old_seam)?.has_space_before == true
+    runs_together = spliced.joins_at(seam - 1)
+      or (spliced.leads_at(seam) and spliced.layouts[seam - 1].shape is not :opening)
     completes = may_complete and seam == start and spliced.joins_alike_at(seam)
-    if were_apart and is_joined and not completes { spliced.layouts[seam].has_space_before = true }
+    if were_apart and runs_together and not completes {
+      spliced.layouts[seam].has_space_before = true
+    }
   }
 
   spliced
