@@ -10,7 +10,22 @@
 - **Should the marks and the register be in Spanish?** The spec is in English, and so are they. The
   narrative, the names, the kinds of question and the wording can be in any language.
 - **What if the roll or the rules change between meetings?** One run has one roll and one set of
-  rules, for all the minutes that it is given.
+  rules, for all the minutes that it is given. So a member who joined later raises the quorum of
+  earlier meetings too.
+- **Should a motion that never reached its vote be flagged?** Here it is PENDING or UNFINISHED, with
+  no flag, so a file that is cut short exits with 0. So do minutes that leave out the vote on an
+  amendment: the vote on the motion is then taken for it.
+- **Should a slip in the attendance put that meeting's motions in doubt?** Here it is only flagged.
+  A member whose departure is misspelled still counts as present, which can hide one ballot too many.
+- **Should the same minutes be refused if they are given twice?** Here they are only if that puts a
+  mark out of order, since a date can have two meetings. A file that just resumes, amends and
+  postpones a motion has its amendment applied twice, with no flag.
+- **May the chair vote and then break the tie?** Here they may, since a casting vote is no ballot:
+  with 8 present, 4 to 4 and a casting vote isn't flagged. The alternative is to flag it as 9 ballots.
+- **Which other spellings make one word?** Here a space, `´` or `–` parts a number, so "500" is found
+  in "1 500", and "500,000" in "1´500,000". Also "k'an" and "k’an" are different words.
+- **Should an insertion attach to a word by a slash or a hyphen?** Here "/mes" after "500" gives
+  "500 /mes", and "ex-" before "juez" gives "ex- juez". To join them, strike and insert the whole word.
 
 ## Rules that must always hold
 1. Only an amendment that passed changes the wording beneath it.
