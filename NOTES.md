@@ -1,17 +1,6 @@
 # Notes
 
 ## Open questions
-- **When the count and the recorded outcome disagree, which one stands?** The spec says to flag the
-  vote, and to track the wording by the assembly's rules. So the count stands, and the motion is
-  marked as in doubt. A postponement is the exception: the minutes go on as the meeting did, so the
-  recorded outcome is followed, and the vote is flagged all the same.
-- **Can a vote with too many ballots, or with no quorum, pass anything?** Here it can't. It is void,
-  though a postponement is still followed as recorded.
-- **Should the marks and the register be in Spanish?** The spec is in English, and so are they. The
-  narrative, the names, the kinds of question and the wording can be in any language.
-- **What if the roll or the rules change between meetings?** One run has one roll and one set of
-  rules, for all the minutes that it is given. So a member who joined later raises the quorum of
-  earlier meetings too.
 - **Should a motion that never reached its vote be flagged?** Here it is PENDING or UNFINISHED, with
   no flag, so a file that is cut short exits with 0. So do minutes that leave out the vote on an
   amendment: the vote on the motion is then taken for it.
@@ -20,12 +9,8 @@
 - **Should the same minutes be refused if they are given twice?** Here they are only if that puts a
   mark out of order, since a date can have two meetings. A file that just resumes, amends and
   postpones a motion has its amendment applied twice, with no flag.
-- **May the chair vote and then break the tie?** Here they may, since a casting vote is no ballot:
-  with 8 present, 4 to 4 and a casting vote isn't flagged. The alternative is to flag it as 9 ballots.
-- **Which other spellings make one word?** Here a space, `´` or `–` parts a number, so "500" is found
-  in "1 500", and "500,000" in "1´500,000". Also "k'an" and "k’an" are different words.
-- **Should an insertion attach to a word by a slash or a hyphen?** Here "/mes" after "500" gives
-  "500 /mes", and "ex-" before "juez" gives "ex- juez". To join them, strike and insert the whole word.
+- **Which other spellings make one word?** Here `´` parts a number, so "500,000" is found in
+  "1´500,000". Also "k'an" and "k’an" are different words.
 
 ## Rules that must always hold
 1. Only an amendment that passed changes the wording beneath it.
@@ -39,6 +24,13 @@
 7. Only members on the roll count as present, and each counts once.
 
 ## Other rules that a user would notice
+- The count stands over the recorded outcome, and a void vote passes nothing. But a postponement is
+  followed as it was recorded, even on a void vote, and is flagged all the same.
+- The marks and the register are in English. The narrative, the names, the kinds of question and the
+  wording can be in any language.
+- One run has one roll and one set of rules, for all the minutes that it is given. So a member who
+  joined later raises the quorum of earlier meetings too.
+- The chair may vote and then break a tie: with 8 present, 4 to 4 and a casting vote isn't flagged.
 - Every vote closes its question, even a void one. If a vote was taken again, mark only the count
   that stood, or move the question again.
 - A void vote that was recorded as passed gets two flags: why it's void, and the disagreement.
@@ -59,6 +51,7 @@
 - An amendment doesn't join words that were apart, so changing "5" to ".5" in "2027 5%" gives
   "2027 .5%". Only `insert … after` may complete what it names, digits with digits (".50" after
   "500") or letters with letters.
+- A space or `–` parts a number, and an insertion isn't attached by its slash or hyphen.
 - Amendments may be stacked to any depth, and may strike all the words beneath them.
 - A motion is ADOPTED, REJECTED, VOID, WITHDRAWN, POSTPONED, UNFINISHED (a later meeting opened while
   it was pending) or PENDING (the minutes end there). The last two aren't flagged.

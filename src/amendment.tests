@@ -51,6 +51,11 @@ test "an insertion may complete the number or the word that it follows, but not 
   expect amended("el ciclo", :insert_after(Wording("ciclo")), "’27") == "el ciclo ’27"
 }
 
+test "an insertion isn't attached by its slash or hyphen" {
+  expect amended("Pagar $500.", :insert_after(Wording("500")), "/mes") == "Pagar $500 /mes."
+  expect amended("el juez", :insert_before(Wording("juez")), "ex-") == "el ex- juez"
+}
+
 test "a sign keeps its spaces, whatever punctuation is near" {
   expect amended("Pagar $500.", :insert_after(Wording("500")), "+ IVA") == "Pagar $500 + IVA."
   expect amended("(500)", :insert_before(Wording("500")), "IVA +") == "(IVA + 500)"

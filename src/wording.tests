@@ -30,6 +30,11 @@ test "a phrase neither parts a number nor makes one" {
   expect replaced("lotes 1, 500 a 1,500", "1,500", "900") == "lotes 1, 500 a 900"
 }
 
+test "a space or an en dash parts a number" {
+  expect replaced("pagar 1 500", "500", "600") == "pagar 1 600"
+  expect replaced("pagar 100–500", "500", "600") == "pagar 100–600"
+}
+
 test "line breaks and runs of spaces become one space" {
   expect Wording("  Reparar\r\n   el\u{a0}camino. ").text() == "Reparar el camino."
 }
