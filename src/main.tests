@@ -16,6 +16,30 @@ fn refusal(message: Str) -> CommandResult {
   CommandResult { exit_code: 2, stderr: "minutes: {message}\n" }
 }
 
+const four_members = """
+  member: Ana Pérez
+  member: Benito Ruiz
+  member: Celia Montes
+  member: Darío Luna
+  guest: Lic. Soto
+  kind: ordinary
+  quorum: more than 1/2
+  majority: more than 1/2 of votes cast
+  kind: amendment
+  quorum: more than 1/2
+  majority: more than 1/2 of votes cast
+  kind: postponement
+  quorum: more than 1/2
+  majority: more than 1/2 of votes cast
+  """
+
+// Saves each file of minutes under its name, and runs the tool on them in order.
+fn run_with_four_members(files: [(Str, Str)]) -> CommandResult {
+  write_file("rules.txt", four_members)
+  for (name, text) in files { write_file(name, text) }
+  run_command("rules.txt {files.map(file => file.0).join(" ")}")
+}
+
 test "the example's register, with its flags" with scenarios {
   with_tool(() => {
     expect run_command("rules.txt enero.txt febrero.txt")
@@ -96,6 +120,91 @@ test "files that look the same give the same register" (positions: List<u16>) wi
 
     expect run_command("rules.txt enero.txt febrero.txt")
       == CommandResult { exit_code: 1, stdout: expected_register }
+  })
+}
+
+test "a missing vote leaves its motion flagged and in doubt" with scenarios {
+  acta = """
+    [meeting: 2027-01-03] [arrive: Ana Pérez, Benito Ruiz, Celia Montes, Darío Luna]
+    [motion: M1, ordinary, "Cuota de $500."]
+    [amend: strike "500" insert "900"] La enmienda no prospera.
+    Se aprueba la cuota [vote: 3 for, 1 against, passed]
+    """
+
+  stdout = """
+    REGISTER OF DECISIONS
+
+    M1 (ordinary): PENDING on 2027-01-03, IN DOUBT (see the flags)
+      Wording:  “Cuota de $900.”
+      As moved: “Cuota de $500.”
+      2027-01-03 acta.txt:2: moved
+      2027-01-03 acta.txt:4: amendment 1 (strike “500” and insert “900”) passed
+          3 for, 1 against, 0 abstaining; 4 of 4 present; needed 3 (more than 1/2 of votes cast)
+
+    FLAGS
+
+    acta.txt:2: M1: never decided, so check for a missing vote
+
+    """
+
+  with_tool(() => {
+    expect run_with_four_members([("acta.txt", acta)]) == CommandResult { exit_code: 1, stdout }
+  })
+}
+
+test "only a motion that is never taken up again is flagged, after all else" with scenarios {
+  enero = """
+    [meeting: 2027-01-03] [arrive: Ana Pérez, Benito Ruiz, Celia Montes, Darío Luna]
+    [motion: M1, ordinary, "Reparar el camino."]
+    [meeting: 2027-01-17] [arrive: Ana Pérez, Benito Ruiz, Celia Montes, Darío Luna]
+    [motion: M2, ordinary, "Comprar una bomba."]
+    """
+
+  febrero = """
+    [meeting: 2027-02-07] [arrive: Ana Pérez, Benito Ruiz, Celia Montes, Darío Luna]
+    [resume: M2] [vote: 3 for, 1 against, passed]
+    [motion: M3, ordinary, "Cercar el panteón."] [postpone] [vote: 3 for, 1 against, passed]
+    [motion: M4, ordinary, "Pintar la escuela."] [vote: 1 for, 3 against, passed]
+    """
+
+  stdout = """
+    REGISTER OF DECISIONS
+
+    M1 (ordinary): UNFINISHED on 2027-01-03, IN DOUBT (see the flags)
+      Wording:  “Reparar el camino.”
+      2027-01-03 enero.txt:2: moved
+      2027-01-03 enero.txt:3: still pending when the next meeting opened
+
+    M2 (ordinary): ADOPTED on 2027-02-07
+      Wording:  “Comprar una bomba.”
+      2027-01-17 enero.txt:4: moved
+      2027-01-17 febrero.txt:1: still pending when the next meeting opened
+      2027-02-07 febrero.txt:2: resumed
+      2027-02-07 febrero.txt:2: the motion passed
+          3 for, 1 against, 0 abstaining; 4 of 4 present; needed 3 (more than 1/2 of votes cast)
+
+    M3 (ordinary): POSTPONED on 2027-02-07
+      Wording:  “Cercar el panteón.”
+      2027-02-07 febrero.txt:3: moved
+      2027-02-07 febrero.txt:3: the postponement passed
+          3 for, 1 against, 0 abstaining; 4 of 4 present; needed 3 (more than 1/2 of votes cast)
+
+    M4 (ordinary): REJECTED on 2027-02-07, IN DOUBT (see the flags)
+      Wording:  “Pintar la escuela.”
+      2027-02-07 febrero.txt:4: moved
+      2027-02-07 febrero.txt:4: the motion failed, but was recorded as passed
+          1 for, 3 against, 0 abstaining; 4 of 4 present; needed 3 (more than 1/2 of votes cast)
+
+    FLAGS
+
+    febrero.txt:4: M4: recorded as passed, but it failed: 1 for, 3 against, 0 abstaining; 4 of 4 present; needed 3 (more than 1/2 of votes cast)
+    enero.txt:2: M1: never decided, so check for a missing vote
+
+    """
+
+  with_tool(() => {
+    expect run_with_four_members([("enero.txt", enero), ("febrero.txt", febrero)])
+      == CommandResult { exit_code: 1, stdout }
   })
 }
 
