@@ -32,7 +32,7 @@ pub type Assembly {
   pub readonly motions: List<Business> = [],  // in the order that they were moved
   positions: Map<NameKey, Size> = Map(),      // of each label in `motions`
   floor: Size? = none,                        // the position of the motion that is being discussed
-  pub readonly flags: List<Flag> = [],
+  flags: List<Flag> = [],                     // on the marks so far. See `final_flags`.
 }
   claim if @floor is some(at) { at < @motions.size and @motions[at].status is :pending }
 
@@ -53,6 +53,18 @@ pub fn Assembly.new(bylaws: Bylaws) -> Assembly {
 }
 
 pub fn Assembly.pending(self) -> read Business? { @motions[try @floor] }
+
+// Returns all that is to be flagged, if the minutes end here.
+pub fn Assembly.final_flags(self) -> List<Flag> {
+  // A record is never clean while a motion is left hanging.
+  claim if result.is_empty() {
+    every business in @motions {
+      business.status is :adopted | :rejected | :void | :withdrawn | :postponed
+    }
+  }
+
+  @flags
+}
 
 pub fn Assembly.follow(edit self, mark: Mark) {
   spec earlier = old self

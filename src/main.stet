@@ -68,5 +68,5 @@ fn main() -> u8 {
     return report_error(3, "the register is incomplete: {e.text()}")
   }
 
-  if assembly.flags.is_empty() { 0 } else { 1 }
+  if assembly.final_flags().is_empty() { 0 } else { 1 }
 }

@@ -69,6 +69,7 @@ data Layer { verb: Text, own: Text, named: Text = "", number: Int = 0 }
 data Item {
   kind: Kind,
   as_moved: Text,
+  line_moved: Int,
   layers: List<Layer>,
   status: Text = "pending",
   is_postponing: Bool = false,
@@ -248,7 +249,8 @@ fn Model.take_up_business(edit self) {
     kind = if Sim.below(2) == 0 { Kind.ordinary } else { Kind.land }
     own = letters(5)
     @minutes.push("[motion: M{@items.size}, {kind.name}, «{spelled(own)}»]")
-    @items.push(Item { kind, as_moved: own, layers: [Layer { verb: "move", own }] })
+    layers: List<Layer> = [Layer { verb: "move", own }]
+    @items.push(Item { kind, as_moved: own, line_moved: @minutes.size, layers })
     @record(@items.size - 1, "moved")
   }
 }
@@ -375,11 +377,16 @@ fn Model.step(edit self) {
 }
 
 fn Model.register(self) -> Text {
-  var lines: List<Text> = ["REGISTER OF DECISIONS", ""]
+  var lines: List<Text> = ["REGISTER OF DECISIONS", ""], flags = @flags
   if @items.is_empty() { lines.append(["No motions.", ""]) }
   for at, item in @items {
+    is_hanging = item.status is "pending" | "unfinished"
+    if is_hanging {
+      flags.push("acta:{item.line_moved}: M{at}: never decided, so check for a missing vote")
+    }
+
     date = item.history[item.history.size - 1].cut(' ').0
-    doubt = if item.is_in_doubt { ", IN DOUBT (see the flags)" } else { "" }
+    doubt = if item.is_in_doubt or is_hanging { ", IN DOUBT (see the flags)" } else { "" }
     lines.push("M{at} ({item.kind.name}): {item.status.upper_ascii()} on {date}{doubt}")
     lines.push("  Wording:  {quoted(item.layers[0].own)}")
     if item.layers[0].own != item.as_moved { lines.push("  As moved: {quoted(item.as_moved)}") }
@@ -389,8 +396,8 @@ fn Model.register(self) -> Text {
     lines.push("")
   }
 
-  if @flags.is_empty() { lines.push("No flags.") } else { lines.append(["FLAGS", ""]) }
-  (lines + @flags).join("\n") + "\n"
+  if flags.is_empty() { lines.push("No flags.") } else { lines.append(["FLAGS", ""]) }
+  (lines + flags).join("\n") + "\n"
 }
 
 fn Model.trace(self) -> Text {

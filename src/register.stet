@@ -8,15 +8,16 @@ import ./poll { Fault, Poll }
 import ./wording { Misfit, Wording }
 
 pub fn write(assembly: Assembly) -> Text {
-  in_doubt = labels_in_doubt(assembly.flags)
+  flags = assembly.final_flags()
+  in_doubt = labels_in_doubt(flags)
   var text = "REGISTER OF DECISIONS\n"
   if assembly.motions.is_empty() { text.add("\nNo motions.\n") }
   for business in assembly.motions {
     text.add("\n{entry(business, in_doubt.has(business.proposal.label))}")
   }
 
-  text.add(if assembly.flags.is_empty() { "\nNo flags.\n" } else { "\nFLAGS\n\n" })
-  for flag in assembly.flags { text.add("{flag.place}: {describe_concern(flag.concern)}\n") }
+  text.add(if flags.is_empty() { "\nNo flags.\n" } else { "\nFLAGS\n\n" })
+  for flag in flags { text.add("{flag.place}: {describe_concern(flag.concern)}\n") }
   text
 }
 
