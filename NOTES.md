@@ -1,9 +1,6 @@
 # Notes
 
 ## Open questions
-- **Should a motion that never reached its vote be flagged?** Here it is PENDING or UNFINISHED, with
-  no flag, so a file that is cut short exits with 0. So do minutes that leave out the vote on an
-  amendment: the vote on the motion is then taken for it.
 - **Should a slip in the attendance put that meeting's motions in doubt?** Here it is only flagged.
   A member whose departure is misspelled still counts as present, which can hide one ballot too many.
 - **Should the same minutes be refused if they are given twice?** Here they are only if that puts a
@@ -22,6 +19,7 @@
 5. A vote that disagrees with its recorded outcome is always flagged.
 6. A postponed proposal returns just as it was left, and a decided one never changes again.
 7. Only members on the roll count as present, and each counts once.
+8. If a run has no flags, every motion in it was decided, withdrawn or postponed.
 
 ## Other rules that a user would notice
 - The count stands over the recorded outcome, and a void vote passes nothing. But a postponement is
@@ -54,7 +52,8 @@
 - A space or `–` parts a number, and an insertion isn't attached by its slash or hyphen.
 - Amendments may be stacked to any depth, and may strike all the words beneath them.
 - A motion is ADOPTED, REJECTED, VOID, WITHDRAWN, POSTPONED, UNFINISHED (a later meeting opened while
-  it was pending) or PENDING (the minutes end there). The last two aren't flagged.
+  it was pending) or PENDING (the minutes end there). After the last file, each of the last two
+  gets one flag, at the place where it was moved. These follow all others, in the register's order.
 - A motion to postpone lapses with its meeting. A postponement has no date, and nothing checks when
   the motion returns.
 - These marks are refused: a vote, amendment, postponement or withdrawal with nothing pending; a new

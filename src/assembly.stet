@@ -16,7 +16,11 @@ import ./wording { Misfit }
 
 pub data Subject { label: Text, question: Question }
 
-pub type Concern = attendance(Text, Slip) | count(Subject, Poll, Fault) | wording(Subject, Misfit)
+pub type Concern =
+  | attendance(Text, Slip)
+  | count(Subject, Poll, Fault)
+  | wording(Subject, Misfit)
+  | undecided(label: Text)
 
 // Something that the secretary should check. Unlike a Mistake, it doesn't stop the register.
 pub data Flag { place: Place, concern: Concern }
@@ -63,7 +67,22 @@ pub fn Assembly.final_flags(self) -> List<Flag> {
     }
   }
 
-  @flags
+  // The marks' flags come first. Then there is one for each such motion, and for no other.
+  spec hanging = @motions.filter(business => business.status is :pending | :unfinished)
+  claim result.size == @flags.size + hanging.size
+    and every at, flag in @flags { identical(flag, result[at]) }
+  claim every at, business in hanging {
+    flag = result[@flags.size + at]
+    flag.place == business.moved_at
+      and flag.concern is :undecided(label)
+      and label == business.proposal.label
+  }
+
+  undecided = @motions.filter(business => business.status is :pending | :unfinished)
+  @flags + undecided.map(business => Flag {
+    place: business.moved_at,
+    concern: :undecided(business.proposal.label),
+  })
 }
 
 pub fn Assembly.follow(edit self, mark: Mark) {
@@ -96,12 +115,15 @@ pub fn Assembly.follow(edit self, mark: Mark) {
   // A motion mark adds one motion, which begins with the words that were moved. No other does.
   claim if succeeds and mark.event is :motion(proposal) {
     @motions.size == earlier.motions.size + 1
-      and begins_as(proposal, @motions[earlier.motions.size])
+      and begins_as(proposal, mark.place, @motions[earlier.motions.size])
   } else {
     @motions.size == earlier.motions.size
   }
 
-  claim every at, was in earlier.motions { identical(was.proposal, @motions[at].proposal) }
+  claim every at, was in earlier.motions {
+    identical(was.proposal, @motions[at].proposal) and was.moved_at == @motions[at].moved_at
+  }
+
   claim every at, was in earlier.motions {
     // No wording changes, and nothing is adopted, except by a vote that passed.
     if not has_passed {

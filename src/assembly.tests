@@ -45,6 +45,7 @@ fn summary(minutes: Str) -> Text {
     :attendance(name, slip) => "{name} {slip.name}"
     :count(subject, _, fault) => "{subject.label} {fault.name}"
     :wording(subject, misfit) => "{subject.label} {misfit.name}"
+    :undecided(label) => "{label} undecided"
   })
 
   (motions + flags).join(" | ")

@@ -32,7 +32,8 @@ pub data Entry { stamp: Stamp, step: Step }
 
 pub type Business {
   pub readonly proposal: Proposal,  // as it was moved
-  pub readonly motion: Motion,      // as it stands
+  pub readonly moved_at: Place,
+  pub readonly motion: Motion,  // as it stands
   pub readonly status: Status = :pending,
   pub readonly is_postponement_pending: Bool = false,
   pub readonly history: List<Entry>,
@@ -41,7 +42,12 @@ pub type Business {
   claim if @is_postponement_pending { @status is :pending }
 
 pub fn Business.new(take proposal: Proposal, stamp: Stamp) -> Business {
-  Business { motion: Motion(proposal.wording), proposal, history: [Entry { stamp, step: :moved }] }
+  Business {
+    motion: Motion(proposal.wording),
+    proposal,
+    moved_at: stamp.place,
+    history: [Entry { stamp, step: :moved }],
+  }
 }
 
 // Returns the question that the next vote would decide.

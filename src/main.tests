@@ -58,10 +58,10 @@ test "minutes with nothing to flag exit with 0" with scenarios {
 
 test "any one flag is printed, and exits with 1" with scenarios {
   (marks, flag) = each(
-    ("[arrive: Zoe]", "Zoe is neither a member nor a guest, and isn't counted"),
+    ("[arrive: Zoe] [withdraw]", "Zoe is neither a member nor a guest, and isn't counted"),
     ("[vote: 2 for, 0 against, failed]", "M1: more ballots (2) than members present (1)"),
     (
-      "[amend: strike «hoy»] [vote: 1 for, 0 against, passed]",
+      "[amend: strike «hoy»] [vote: 1 for, 0 against, passed] [withdraw]",
       "amendment 1 of M1: the words that it names aren't in the wording beneath it",
     ),
   )
@@ -88,7 +88,7 @@ test "a soft hyphen doesn't hide that a word is in two places" with scenarios {
   minutes = """
     [meeting: 2027-01-10, second call] [arrive: Ana Pérez]
     [motion: M1, ordinary, "Cerrar el ca\u{ad}mino y abrir el camino."]
-    [amend: strike "camino" insert "pozo"] [vote: 1 for, 0 against, passed]
+    [amend: strike "camino" insert "pozo"] [vote: 1 for, 0 against, passed] [withdraw]
     """
 
   with_tool(() => {

@@ -41,8 +41,9 @@ spec fn Assembly.is_in_order(self, event: Event) -> Bool {
   }
 }
 
-spec fn begins_as(proposal: Proposal, business: Business) -> Bool {
+spec fn begins_as(proposal: Proposal, place: Place, business: Business) -> Bool {
   identical(business.proposal, proposal)
+    and business.moved_at == place
     and identical(business.motion.wording, proposal.wording)
     and business.motion.amendments.is_empty()
     and business.status is :pending
@@ -112,12 +113,13 @@ spec fn has_wording_flag(flags: [Flag], first: Size) -> Bool {
   any at in first..flags.size { flags[at].concern is :wording(_, _) }
 }
 
-// Says that the flag is on a vote on this motion, on an amendment to it or on its postponement.
+// Says that the flag is on this motion, on an amendment to it or on its postponement.
 pub spec fn is_about(flag: Flag, label: Str) -> Bool {
   match flag.concern {
     :attendance(_, _) => false
     :count(subject, _, _) => subject.label == label
     :wording(subject, _) => subject.label == label
+    :undecided(undecided) => undecided == label
   }
 }
 

@@ -43,6 +43,7 @@ fn motion_of(concern: Concern) -> Text? {
   match concern {
     :attendance(_, _) => none
     :count(subject, _, _) | :wording(subject, _) => subject.label
+    :undecided(label) => label
   }
 }
 
@@ -185,5 +186,6 @@ fn describe_concern(concern: Concern) -> Text {
     :wording(subject, :missing) =>
       "{describe_subject(subject)}: the words that it names aren't in the wording beneath it"
     :wording(subject, :ambiguous) => "{describe_subject(subject)}: the words that it names are in more than one place, so quote more of them"
+    :undecided(label) => "{label}: never decided, so check for a missing vote"
   }
 }

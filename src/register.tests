@@ -37,9 +37,9 @@ test "any one flag on a vote puts its motion in doubt, and no other" {
     "[vote: 1 for, 0 against, casting vote against, passed]",
     "[vote: 1 for, 0 against, failed]",
     "[postpone] [vote: 0 for, 1 against, passed]",
-    "[amend: strike «hoy»] {carried}",
-    "[amend: strike «no»] [vote: 0 for, 1 against, failed]",
-    "[amend: add «Hoy.»] [amend: strike «Ayer»] {carried} [withdraw]",
+    "[amend: strike «hoy»] {carried} {carried}",
+    "[amend: strike «no»] [vote: 0 for, 1 against, failed] {carried}",
+    "[amend: add «Hoy.»] [amend: strike «Ayer»] {carried} [withdraw] {carried}",
   )
 
   lines = register_of(
@@ -106,6 +106,7 @@ test "the steps and the flags that the example doesn't have" {
     acta:5: amendment 2 of M1: the words that it names aren't in the wording beneath it
     acta:7: the postponement of M1: recorded as passed, but it failed: 0 for, 2 against, 0 abstaining; 2 of 12 present; needed 2 (more than 1/2 of votes cast)
     acta:8: M2: no quorum, with 2 present and 7 needed
+    acta:3: M1: never decided, so check for a missing vote
 
     """
 }
