@@ -51,6 +51,17 @@ test "an insertion may complete the number or the word that it follows, but not 
   expect amended("el ciclo", :insert_after(Wording("ciclo")), "’27") == "el ciclo ’27"
 }
 
+test "any apostrophe may complete a word, and any pair of them may quote" {
+  mark = each("'", "’", "´")
+  expect amended("en $1 hoy", :insert_after(Wording("1")), "{mark}500,000")
+    == "en $1{mark}500,000 hoy"
+  expect amended("Rentar K.", :insert_after(Wording("K")), "{mark}an") == "Rentar K{mark}an."
+  expect amended("el paraje.", :insert_after(Wording("paraje")), "{mark}La Loma{mark}")
+    == "el paraje {mark}La Loma{mark}."
+  expect amended("el paraje.", :insert_after(Wording("paraje")), "{mark}K{mark}an{mark}")
+    == "el paraje {mark}K{mark}an{mark}."
+}
+
 test "an insertion isn't attached by its slash or hyphen" {
   expect amended("Pagar $500.", :insert_after(Wording("500")), "/mes") == "Pagar $500 /mes."
   expect amended("el juez", :insert_before(Wording("juez")), "ex-") == "el ex- juez"

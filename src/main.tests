@@ -208,6 +208,74 @@ test "only a motion that is never taken up again is flagged, after all else" wit
   })
 }
 
+test "an amount in millions is one word, whichever apostrophe it has" with scenarios {
+  acta = """
+    [meeting: 2027-01-03] [arrive: Ana Pérez, Benito Ruiz, Celia Montes, Darío Luna]
+    [motion: M1, ordinary, "Vender en $1´500,000."]
+    [amend: strike "500,000" insert "800,000"] [vote: 3 for, 1 against, passed]
+    [amend: strike "1'500,000" insert "2’000,000"] [vote: 3 for, 1 against, passed]
+    [vote: 3 for, 1 against, passed]
+    """
+
+  stdout = """
+    REGISTER OF DECISIONS
+
+    M1 (ordinary): ADOPTED on 2027-01-03, IN DOUBT (see the flags)
+      Wording:  “Vender en $2’000,000.”
+      As moved: “Vender en $1´500,000.”
+      2027-01-03 acta.txt:2: moved
+      2027-01-03 acta.txt:3: amendment 1 (strike “500,000” and insert “800,000”) passed, and doesn't fit the wording, which is unchanged
+          3 for, 1 against, 0 abstaining; 4 of 4 present; needed 3 (more than 1/2 of votes cast)
+      2027-01-03 acta.txt:4: amendment 2 (strike “1'500,000” and insert “2’000,000”) passed
+          3 for, 1 against, 0 abstaining; 4 of 4 present; needed 3 (more than 1/2 of votes cast)
+      2027-01-03 acta.txt:5: the motion passed
+          3 for, 1 against, 0 abstaining; 4 of 4 present; needed 3 (more than 1/2 of votes cast)
+
+    FLAGS
+
+    acta.txt:3: amendment 1 of M1: the words that it names aren't in the wording beneath it
+
+    """
+
+  with_tool(() => {
+    expect run_with_four_members([("acta.txt", acta)]) == CommandResult { exit_code: 1, stdout }
+  })
+}
+
+test "a name is in two places, though its apostrophes differ" with scenarios {
+  acta = """
+    [meeting: 2027-01-03] [arrive: Ana Pérez, Benito Ruiz, Celia Montes, Darío Luna]
+    [motion: M1, ordinary, "Rentar K’an y vender K'an."]
+    [amend: strike "K’an" insert "La Loma"] [vote: 3 for, 1 against, passed]
+    [amend: insert "Norte" after "vender K´an"] [vote: 3 for, 1 against, passed]
+    [vote: 3 for, 1 against, passed]
+    """
+
+  stdout = """
+    REGISTER OF DECISIONS
+
+    M1 (ordinary): ADOPTED on 2027-01-03, IN DOUBT (see the flags)
+      Wording:  “Rentar K’an y vender K'an Norte.”
+      As moved: “Rentar K’an y vender K'an.”
+      2027-01-03 acta.txt:2: moved
+      2027-01-03 acta.txt:3: amendment 1 (strike “K’an” and insert “La Loma”) passed, and doesn't fit the wording, which is unchanged
+          3 for, 1 against, 0 abstaining; 4 of 4 present; needed 3 (more than 1/2 of votes cast)
+      2027-01-03 acta.txt:4: amendment 2 (insert “Norte” after “vender K´an”) passed
+          3 for, 1 against, 0 abstaining; 4 of 4 present; needed 3 (more than 1/2 of votes cast)
+      2027-01-03 acta.txt:5: the motion passed
+          3 for, 1 against, 0 abstaining; 4 of 4 present; needed 3 (more than 1/2 of votes cast)
+
+    FLAGS
+
+    acta.txt:3: amendment 1 of M1: the words that it names are in more than one place, so quote more of them
+
+    """
+
+  with_tool(() => {
+    expect run_with_four_members([("acta.txt", acta)]) == CommandResult { exit_code: 1, stdout }
+  })
+}
+
 test "a refused file gives its place, and no register" with scenarios {
   with_tool(() => {
     expect run_command("rules.txt febrero.txt") == refusal("febrero.txt:5: there is no motion M2")
