@@ -81,9 +81,12 @@ test "an amendment may have lost all of its own words" {
   expect amended(motion, :strike, "") fails :missing
 }
 
+const any_pieces: List<Text> = [
+  "1", "5", "a", " ", " ", ",", ".", "-", "/", "’", "+", ";", "$", "\"",
+]
+
 // Draws words and marks with any spacing, however odd.
-fn jumble(most: Int) -> Wording {
-  pieces = ["1", "5", "a", " ", " ", ",", ".", "-", "/", "’", "+", ";", "$", "\""]
+fn jumble(most: Int, pieces: [Text] = any_pieces) -> Wording {
   Wording(List.filled_by(1 + Sim.below(most), _ => pieces[Sim.below(pieces.size)]).join(""))
 }
 
@@ -96,7 +99,7 @@ test "an amended wording is matched just as if it had been moved that way" (roun
   var wording = jumble(8)
   for _ in 0..rounds % 16 {
     (named, own) = (jumble(2), jumble(3))
-    changes = [Change.strike, :replace(named), :insert_after(named), :insert_before(named), :add]
+    changes = changes_naming(named)
     wording = Amendment { change: changes[Sim.below(changes.size)], wording: own }.applied_to(
       wording
     ) catch _ {
@@ -108,6 +111,41 @@ test "an amended wording is matched just as if it had been moved that way" (roun
     for phrase in [named, own, as_printed] {
       expect place_of(wording, phrase) == place_of(as_printed, phrase)
     }
+  }
+}
+
+// Types each apostrophe afresh, as any of the three.
+fn retyped(wording: Wording) -> Wording {
+  chars = wording.text().char_list()
+  Wording(
+    chars.map(c => if c == '’' { sim.one_of(['\'', '’', '´']) } else { c }).map(c => "{c}").join("")
+  )
+}
+
+fn changes_naming(named: Wording) -> List<Change> {
+  [:strike, :replace(named), :insert_after(named), :insert_before(named), :add]
+}
+
+// The two wordings go through the same amendments, since one may join words for the next.
+test "which apostrophe was typed never changes where words are found" (rounds: u8) {
+  pieces: List<Text> = ["1", "a", "’", "’", " ", "+"]
+  var curly = jumble(8, pieces)
+  var mixed = retyped(curly)
+  for _ in 0..rounds % 16 {
+    (named, own, verb) = (jumble(3, pieces), jumble(3, pieces), Sim.below(5))
+    (mixed_named, mixed_own) = (retyped(named), retyped(own))
+    expect place_of(mixed, mixed_named) == place_of(curly, named)
+    expect place_of(mixed, mixed_own) == place_of(curly, own)
+
+    curly = Amendment { change: changes_naming(named)[verb], wording: own }.applied_to(
+      curly
+    ) catch _ {
+      continue
+    }
+
+    mixed =
+      Amendment { change: changes_naming(mixed_named)[verb], wording: mixed_own }.applied_to(mixed)
+    expect mixed.text().replace("'", "’").replace("´", "’") == curly.text()
   }
 }
 

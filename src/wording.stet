@@ -124,6 +124,24 @@ pub spec fn is_only_at(wording: Wording, phrase: Wording, at: Int) -> Bool {
   }
 }
 
+// Says that the two differ at most in which apostrophes were typed.
+pub spec fn is_retyped(one: Wording, other: Wording) -> Bool {
+  one.layouts == other.layouts and every at, word in one.words {
+    word == other.words[at] or (word is "'" | "’" | "´" and other.words[at] is "'" | "’" | "´")
+  }
+}
+
+pub proof fn apostrophes_are_alike(
+  wording: Wording,
+  phrase: Wording,
+  retyped: Wording,
+  retyped_phrase: Wording,
+  at: Int,
+) {
+  require is_retyped(wording, retyped) and is_retyped(phrase, retyped_phrase)
+  claim is_at(wording, phrase, at) == is_at(retyped, retyped_phrase, at)
+}
+
 fn Wording.has_at(self, phrase: Wording, at: Size) -> Bool {
   require 0 < phrase.words.size <= @words.size - at
   claim result == is_at(self, phrase, at)
