@@ -6,8 +6,9 @@
 - **Should the same minutes be refused if they are given twice?** Here they are only if that puts a
   mark out of order, since a date can have two meetings. A file that just resumes, amends and
   postpones a motion has its amendment applied twice, with no flag.
-- **Which other spellings make one word?** Here `´` parts a number, so "500,000" is found in
-  "1´500,000". Also "k'an" and "k’an" are different words.
+- **Should an inserted apostrophe attach to the word before it?** `’` used to and `'` didn't, which
+  changed what a later amendment found. Now all three do, so "'an" after "K" gives "K'an", unless a
+  later apostrophe closes it as a quotation, as in "'La Loma'".
 
 ## Rules that must always hold
 1. Only an amendment that passed changes the wording beneath it.
@@ -20,6 +21,7 @@
 6. A postponed proposal returns just as it was left, and a decided one never changes again.
 7. Only members on the roll count as present, and each counts once.
 8. If a run has no flags, every motion in it was decided, withdrawn or postponed.
+9. Which apostrophe was typed never changes where an amendment's words are found.
 
 ## Other rules that a user would notice
 - The count stands over the recorded outcome, and a void vote passes nothing. But a postponement is
@@ -44,8 +46,10 @@
 - In a wording, each run of spaces and line breaks becomes one space, and accents are composed
   (NFC). Where an amendment joins words, the space between them follows the punctuation.
   A sign that is attached to no word, as in "+ IVA", is spaced like a word.
-- `. , : / - '` between two letters or digits are part of the word, so "500" isn't found in "1,500".
-  That holds too where an amendment brought them together.
+- `. , : / - ' ’ ´` between two letters or digits are part of the word, so "500" isn't found in
+  "1,500". That holds too where an amendment brought them together.
+- The three apostrophes are spaced alike at an amendment's seams. One that stands alone sticks to
+  the word before it. They are the same character in a wording, but not in a name on the roll.
 - An amendment doesn't join words that were apart, so changing "5" to ".5" in "2027 5%" gives
   "2027 .5%". Only `insert … after` may complete what it names, digits with digits (".50" after
   "500") or letters with letters.

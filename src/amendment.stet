@@ -21,13 +21,27 @@ pub spec fn swaps(before: Wording, phrase: Wording, new: [Text], after: Wording)
   }
 }
 
+// Says that `new` went in `offset` words into the phrase's one place, which stays as it was typed.
+spec fn inserts(
+  before: Wording,
+  phrase: Wording,
+  offset: Int,
+  new: [Text],
+  after: Wording,
+) -> Bool {
+  0 <= offset <= phrase.words.size and any at in 0..before.words.size {
+    is_only_at(before, phrase, at)
+      and after.words == before.words[..at + offset] + new + before.words[at + offset..]
+  }
+}
+
 pub spec fn amends(amendment: Amendment, before: Wording, after: Wording) -> Bool {
   own = amendment.wording.words
   match amendment.change {
     :strike => swaps(before, amendment.wording, [], after)
     :replace(phrase) => swaps(before, phrase, own, after)
-    :insert_after(phrase) => swaps(before, phrase, phrase.words + own, after)
-    :insert_before(phrase) => swaps(before, phrase, own + phrase.words, after)
+    :insert_after(phrase) => inserts(before, phrase, phrase.words.size, own, after)
+    :insert_before(phrase) => inserts(before, phrase, 0, own, after)
     :add => after.words == before.words + own
     :substitute => after.words == own
   }

@@ -60,6 +60,8 @@ test "any apostrophe may complete a word, and any pair of them may quote" {
     == "el paraje {mark}La Loma{mark}."
   expect amended("el paraje.", :insert_after(Wording("paraje")), "{mark}K{mark}an{mark}")
     == "el paraje {mark}K{mark}an{mark}."
+  expect amended("el paraje.", :insert_after(Wording("paraje")), "{mark}Loma{mark}-norte")
+    == "el paraje {mark}Loma{mark}-norte."
 }
 
 test "an insertion isn't attached by its slash or hyphen" {

@@ -14,20 +14,25 @@ data Layout { shape: Shape, has_space_before: Bool }
 // one, like the sign in "500 + IVA", sticks to neither, and a loose one keeps the spaces it finds.
 type Shape = plain | opening | closing | free | loose
 
-// A straight quote or a dash could face either way, so it goes by the words that it's attached to.
+// A straight quote, an apostrophe or a dash could face either way, so it goes by the words that
+// it's attached to. All apostrophes are shaped alike, since their spacing decides which words they
+// join.
 table shape_of_mark(mark: Char, follows_word: Bool, precedes_word: Bool) -> Shape {
   '$'                             | true                   | false => :closing
   '(' or '[' or '¿' or '¡' or '«' or '“' or '‘' or '$' | _ | _     => :opening
-  ')' or ']' or '?' or '!' or '»' or '”' or '’' or '%' | _ | _     => :closing
+  ')' or ']' or '?' or '!' or '»' or '”' or '%' | _        | _     => :closing
   '.' or ',' or ';' or ':' or '…' | _                      | _     => :closing
   _                               | false                  | true  => :opening
   _                               | true                   | false => :closing
-  '"' or '\''                     | false                  | false => :loose
+  '\'' or '’' or '´'              | false                  | false => :closing
+  '"'                             | false                  | false => :loose
   _                               | false                  | false => :free
   _                               | true                   | true  => :loose
 }
 
 fn is_plain(c: Char) -> Bool { not unicode.is_punctuation_or_symbol(c) }
+
+fn is_apostrophe(word: Str) -> Bool { word is "'" | "’" | "´" }
 
 // Says whether a space goes between two words that an amendment has brought together.
 table needs_space(left: Shape, right: Shape, had_space: Bool) -> Bool {
@@ -51,7 +56,15 @@ pub fn Wording.new(text: Str) -> Wording {
     }
   }
 
-  Wording { words, layouts }
+  // An apostrophe opens a quotation only if a later one closes it. Any other may complete a word.
+  var wording = Wording { words, layouts }
+  for at in reverse 0..wording.words.size {
+    if not is_apostrophe(wording.words[at]) { continue }
+    if not wording.leads_at(at) { break }
+    if wording.layouts[at].shape is :opening { wording.layouts[at].shape = :closing }
+  }
+
+  wording
 }
 
 pub fn Wording.empty() -> Wording { Wording { words: [], layouts: [] } }
@@ -92,7 +105,7 @@ pub fn Wording.text(self) -> Text {
 // Says that word `at` is a joining mark with letters or digits right after it, as in .5 or ’27.
 fn Wording.leads_at(self, at: Int) -> Bool {
   0 <= at < @words.size - 1
-    and @words[at] is "." | "," | ":" | "/" | "-" | "'" | "’"
+    and (@words[at] is "." | "," | ":" | "/" | "-" or is_apostrophe(@words[at]))
     and @layouts[at + 1].shape is :plain
     and not @layouts[at + 1].has_space_before
 }
@@ -109,12 +122,16 @@ fn Wording.joins_at(self, at: Int) -> Bool {
 // Why a phrase doesn't pick out one place.
 pub type Misfit = missing | ambiguous
 
+spec fn is_same_word(one: Str, other: Str) -> Bool {
+  one == other or (one is "'" | "’" | "´" and other is "'" | "’" | "´")
+}
+
 // Says that the phrase's words are there, joined to each other as it has them, and to nothing else.
 pub spec fn is_at(wording: Wording, phrase: Wording, at: Int) -> Bool {
   length = phrase.words.size
   length > 0
     and 0 <= at <= wording.words.size - length
-    and wording.words[at..at + length] == phrase.words
+    and (every offset, word in phrase.words { is_same_word(wording.words[at + offset], word) })
     and every offset in -1..length + 1 { wording.joins_at(at + offset) == phrase.joins_at(offset) }
 }
 
@@ -125,10 +142,9 @@ pub spec fn is_only_at(wording: Wording, phrase: Wording, at: Int) -> Bool {
 }
 
 // Says that the two differ at most in which apostrophes were typed.
-pub spec fn is_retyped(one: Wording, other: Wording) -> Bool {
-  one.layouts == other.layouts and every at, word in one.words {
-    word == other.words[at] or (word is "'" | "’" | "´" and other.words[at] is "'" | "’" | "´")
-  }
+spec fn is_retyped(one: Wording, other: Wording) -> Bool {
+  one.layouts == other.layouts
+    and every at, word in one.words { is_same_word(word, other.words[at]) }
 }
 
 pub proof fn apostrophes_are_alike(
@@ -146,9 +162,12 @@ fn Wording.has_at(self, phrase: Wording, at: Size) -> Bool {
   require 0 < phrase.words.size <= @words.size - at
   claim result == is_at(self, phrase, at)
 
-  length = phrase.words.size
-  if @words[at..at + length] != phrase.words { return false }
-  for offset in -1..length + 1 {
+  for offset, word in phrase.words {
+    found = @words[at + offset]
+    if found != word and not (is_apostrophe(word) and is_apostrophe(found)) { return false }
+  }
+
+  for offset in -1..phrase.words.size + 1 {
     if @joins_at(at + offset) != phrase.joins_at(offset) { return false }
   }
 
