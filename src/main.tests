@@ -276,6 +276,58 @@ test "a name is in two places, though its apostrophes differ" with scenarios {
   })
 }
 
+test "a misspelled departure puts the rest of its meeting's votes in doubt" with scenarios {
+  acta = """
+    [meeting: 2027-01-03] [arrive: Ana Pérez, Benito Ruiz, Celia Montes, Darío Luna]
+    [motion: M1, ordinary, "Reparar el camino."] [vote: 3 for, 1 against, passed]
+    [leave: Ana Perez, Nadie]
+    [motion: M2, ordinary, "Cuota de $500."] [amend: strike "500" insert "400"] [vote: 3 for, 1 against, passed]
+    [vote: 2 for, 2 against, passed]
+    [meeting: 2027-02-07] [arrive: Ana Pérez, Benito Ruiz, Celia Montes, Darío Luna]
+    [arrive: Nadie, Lic. Soto] [leave: Lic. Soto]
+    [motion: M3, ordinary, "Comprar una bomba."] [vote: 3 for, 1 against, passed]
+    """
+
+  stdout = """
+    REGISTER OF DECISIONS
+
+    M1 (ordinary): ADOPTED on 2027-01-03
+      Wording:  “Reparar el camino.”
+      2027-01-03 acta.txt:2: moved
+      2027-01-03 acta.txt:2: the motion passed
+          3 for, 1 against, 0 abstaining; 4 of 4 present; needed 3 (more than 1/2 of votes cast)
+
+    M2 (ordinary): REJECTED on 2027-01-03, IN DOUBT (see the flags)
+      Wording:  “Cuota de $400.”
+      As moved: “Cuota de $500.”
+      2027-01-03 acta.txt:4: moved
+      2027-01-03 acta.txt:4: amendment 1 (strike “500” and insert “400”) passed
+          3 for, 1 against, 0 abstaining; 4 of 4 present; needed 3 (more than 1/2 of votes cast)
+      2027-01-03 acta.txt:5: the motion failed, but was recorded as passed
+          2 for, 2 against, 0 abstaining; 4 of 4 present; needed 3 (more than 1/2 of votes cast)
+
+    M3 (ordinary): ADOPTED on 2027-02-07
+      Wording:  “Comprar una bomba.”
+      2027-02-07 acta.txt:8: moved
+      2027-02-07 acta.txt:8: the motion passed
+          3 for, 1 against, 0 abstaining; 4 of 4 present; needed 3 (more than 1/2 of votes cast)
+
+    FLAGS
+
+    acta.txt:3: Ana Perez is neither a member nor a guest, and isn't counted
+    acta.txt:3: Nadie is neither a member nor a guest, and isn't counted
+    acta.txt:4: amendment 1 of M2: an unknown name left earlier, so the attendance is uncertain
+    acta.txt:5: M2: an unknown name left earlier, so the attendance is uncertain
+    acta.txt:5: M2: recorded as passed, but it failed: 2 for, 2 against, 0 abstaining; 4 of 4 present; needed 3 (more than 1/2 of votes cast)
+    acta.txt:7: Nadie is neither a member nor a guest, and isn't counted
+
+    """
+
+  with_tool(() => {
+    expect run_with_four_members([("acta.txt", acta)]) == CommandResult { exit_code: 1, stdout }
+  })
+}
+
 test "a refused file gives its place, and no register" with scenarios {
   with_tool(() => {
     expect run_command("rules.txt febrero.txt") == refusal("febrero.txt:5: there is no motion M2")
