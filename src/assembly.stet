@@ -102,6 +102,14 @@ pub fn Assembly.follow(edit self, mark: Mark) {
     }
   }
 
+  // From when an unknown name leaves until the next meeting, every vote puts its motion in doubt.
+  claim if succeeds { @roll.is_uncertain == earlier.is_uncertain_after(mark.event) }
+  claim if succeeds and mark.event is :vote(_) and earlier.roll.is_uncertain {
+    earlier.floor is some(at)
+      and first_new < @flags.size
+      and is_about(@flags[first_new], earlier.motions[at].proposal.label)
+  }
+
   // Nothing else that a vote is tested against changes, except that each meeting has its own call.
   claim identical(@rules, earlier.rules)
     and identical(@roll.members, earlier.roll.members)

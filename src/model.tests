@@ -83,6 +83,7 @@ data Model {
   year: Int = 2027,
   is_second_call: Bool = false,
   present: List<Int> = [0, 1, 2, 3, 4],
+  has_stranger_left: Bool = false,
   items: List<Item> = [],
   flags: List<Text> = [],
 }
@@ -209,6 +210,7 @@ fn Model.come_or_go(edit self) {
     if person == guest { continue }
     if person > guest {
       @flag("{name} is neither a member nor a guest, and isn't counted")
+      if verb == "leave" { @has_stranger_left = true }
     } else if verb == "arrive" {
       if @present.has(person) {
         @flag("{name} arrives, but was already present")
@@ -226,6 +228,7 @@ fn Model.come_or_go(edit self) {
 fn Model.meet_again(edit self) {
   years_later = Sim.below(2)
   @is_second_call = Sim.below(2) == 0
+  @has_stranger_left = false
   @present = List.filled_by(5 - Sim.below(5), person => person)
   call = if @is_second_call { ", second call" } else { "" }
   names = @present.map(person => "p{person}").join(", ")
@@ -328,6 +331,10 @@ fn Model.count(edit self, at: Size, ballots: Ballots) -> (Text, Text) {
 fn Model.vote(edit self, at: Size) {
   (ballots, recorded) = (draw_ballots(), pick(["passed", "failed"]))
   @minutes.push("[vote: {ballots.as_marked()}, {recorded}]")
+  if @has_stranger_left {
+    @doubt(at, "an unknown name left earlier, so the attendance is uncertain")
+  }
+
   (counted, details) = @count(at, ballots)
   if (counted == "passed") != (recorded == "passed") {
     @doubt(at, "recorded as {recorded}, but it {counted}: {details}")

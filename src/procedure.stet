@@ -145,6 +145,21 @@ spec fn Assembly.is_present_after(self, event: Event, person: NameKey) -> Bool {
   }
 }
 
+spec fn names_a_stranger(roll: Roll, names: [Text]) -> Bool {
+  any name in names {
+    not roll.members.has(NameKey(name)) and not roll.guests.has(NameKey(name))
+  }
+}
+
+// Says that, once the event is over, an unknown name has left the meeting that is open.
+spec fn Assembly.is_uncertain_after(self, event: Event) -> Bool {
+  match event {
+    :meeting(_, _) => false
+    :leave(names) => @roll.is_uncertain or names_a_stranger(@roll, names)
+    else => @roll.is_uncertain
+  }
+}
+
 // Says that name `at` is a stranger, or a member who is named twice or has already come or gone.
 spec fn slips_at(roll: Roll, passage: Passage, names: [Text], at: Size) -> Bool {
   name = names.get(at) else return false

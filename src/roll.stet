@@ -16,6 +16,9 @@ pub type Roll {
   pub readonly members: Set<NameKey> = Set(),
   pub readonly guests: Set<NameKey> = Set(),
   pub readonly present: Set<NameKey> = Set(),
+
+  // An unknown name has left this meeting. It may have been a member's, who still counts.
+  pub readonly is_uncertain: Bool = false,
 }
   claim every name in @present { @members.has(name) }
 
