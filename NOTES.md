@@ -1,8 +1,6 @@
 # Notes
 
 ## Open questions
-- **Should a slip in the attendance put that meeting's motions in doubt?** Here it is only flagged.
-  A member whose departure is misspelled still counts as present, which can hide one ballot too many.
 - **Should the same minutes be refused if they are given twice?** Here they are only if that puts a
   mark out of order, since a date can have two meetings. A file that just resumes, amends and
   postpones a motion has its amendment applied twice, with no flag.
@@ -22,6 +20,7 @@
 7. Only members on the roll count as present, and each counts once.
 8. If a run has no flags, every motion in it was decided, withdrawn or postponed.
 9. Which apostrophe was typed never changes where an amendment's words are found.
+10. A vote taken after an unknown name left that meeting always puts its motion in doubt.
 
 ## Other rules that a user would notice
 - The count stands over the recorded outcome, and a void vote passes nothing. But a postponement is
@@ -34,6 +33,8 @@
 - Every vote closes its question, even a void one. If a vote was taken again, mark only the count
   that stood, or move the question again.
 - A void vote that was recorded as passed gets two flags: why it's void, and the disagreement.
+- A vote that follows an unknown name's departure gets that flag once, before its other flags. It
+  does so even if the same name had arrived. A second call is a new meeting, and starts afresh.
 - A label names one motion across all the files of a run. A motion's amendments are numbered from 1.
 - Names, labels and kinds are compared without regard to case or spacing, but accents count. A name
   can't have a comma or a `#` in it.

@@ -165,7 +165,7 @@ pub fn Assembly.follow(edit self, mark: Mark) {
   // doesn't fit, even if it failed. Each of them names the motion on the floor.
   claim if succeeds and mark.event is :vote(vote) and earlier.terms() is some((rule, room)) {
     every fault: Fault {
-      has_count_flag(@flags, first_new, fault) == has_fault(rule, room, vote, fault)
+      has_count_flag(@flags, first_new, fault) == earlier.has_fault(rule, room, vote, fault)
     }
   }
 
@@ -227,6 +227,9 @@ fn take_attendance(edit roll: Roll, passage: Passage, names: [Text], place: Plac
     roll.present.has(person) == ends_present(before, passage, names, person)
   }
 
+  claim roll.is_uncertain
+    == (before.is_uncertain or (passage is :departure and names_a_stranger(before, names)))
+
   claim (result.size > 0) == any at in 0..names.size { slips_at(before, passage, names, at) }
   claim every flag in result { flag.place == place and flag.concern is :attendance(_, _) }
 
@@ -235,6 +238,9 @@ fn take_attendance(edit roll: Roll, passage: Passage, names: [Text], place: Plac
     invariant every person: NameKey {
       roll.present.has(person) == ends_present(before, passage, names[..at], person)
     }
+
+    invariant roll.is_uncertain
+      == (before.is_uncertain or (passage is :departure and names_a_stranger(before, names[..at])))
 
     invariant (flags.size > 0) == any done in 0..at { slips_at(before, passage, names, done) }
 
@@ -327,6 +333,7 @@ fn Assembly.vote(edit self, vote: Vote, place: Place) {
     },
     tally: vote.tally,
     is_recorded_as_passed: vote.is_recorded_as_passed,
+    is_attendance_uncertain: @roll.is_uncertain,
   }
 
   @flags.append(poll.faults().map(fault => Flag { place, concern: :count(subject, poll, fault) }))

@@ -94,9 +94,10 @@ spec fn takes_effect(event: Event, outcome: Outcome?, was: Business, now: Busine
   }
 }
 
-spec fn has_fault(rule: Rule, room: Room, vote: Vote, fault: Fault) -> Bool {
+spec fn Assembly.has_fault(self, rule: Rule, room: Room, vote: Vote, fault: Fault) -> Bool {
   tally = vote.tally
   match fault {
+    :uncertain_attendance => @roll.is_uncertain
     :too_many_ballots => is_overcounted(tally, room.present)
     :no_quorum => not is_quorate(rule, room)
     :stray_casting_vote => has_stray_casting_vote(rule, tally)

@@ -164,6 +164,7 @@ fn describe_subject(subject: Subject) -> Text {
 fn describe_fault(fault: Fault, poll: Poll) -> Text {
   present = poll.room.present
   match fault {
+    :uncertain_attendance => "an unknown name left earlier, so the attendance is uncertain"
     :too_many_ballots => "more ballots ({poll.tally.ballots()}) than members present ({present})"
     :no_quorum =>
       "no quorum, with {present} present and {poll.rule.members_needed(poll.room)} needed"

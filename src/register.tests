@@ -52,7 +52,7 @@ test "any one flag on a vote puts its motion in doubt, and no other" {
   expect lines.filter(line => line.contains("IN DOUBT")) is [heading] and heading.starts_with("M2 ")
 }
 
-test "a slip in the attendance puts no motion in doubt" {
+test "an unknown arrival puts no motion in doubt" {
   text = register_of("{opening} [motion: Zoe, ordinary, «Sí.»] [arrive: Zoe] {carried}")
   expect text.contains("Zoe is neither") and not text.contains("IN DOUBT")
 }

@@ -8,7 +8,7 @@ pub fn NameKey.new(name: Str) -> NameKey {
   NameKey { folded: unicode.name_key(unicode.words(name).join(" ")) }
 }
 
-// Why an arrival or a departure changed nothing.
+// Why an arrival or a departure didn't change who is present.
 pub type Slip = not_on_roll | already_present | not_present
 
 // Guests may come and go, but have no vote, so they are never counted.
@@ -34,6 +34,7 @@ pub fn Roll.empty_the_room(edit self) {
   claim @present.size == 0
 
   @present = Set()
+  @is_uncertain = false
 }
 
 pub fn Roll.arrive(edit self, name: NameKey) -> Slip? {
@@ -50,6 +51,7 @@ pub fn Roll.leave(edit self, name: NameKey) -> Slip? {
     @present.has(other) == ((old @present).has(other) and other != name)
   }
 
+  if not @lists(name) { @is_uncertain = true }
   if not @members.has(name) { return @slip_of_outsider(name) }
   if @present.swap_remove(name) { none } else { :not_present }
 }
