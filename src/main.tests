@@ -328,6 +328,31 @@ test "a misspelled departure puts the rest of its meeting's votes in doubt" with
   })
 }
 
+test "a copy of earlier minutes is refused, before any of its marks is traced" with scenarios {
+  enero = """
+    [meeting: 2027-01-03] [arrive: Ana Pérez, Benito Ruiz, Celia Montes, Darío Luna]
+    [motion: M1, ordinary, "Reparar el camino."] [postpone] [vote: 3 for, 1 against, passed]
+    """
+
+  febrero = """
+    [meeting: 2027-02-07] [arrive: Ana Pérez, Benito Ruiz, Celia Montes, Darío Luna]
+    [resume: M1] [amend: add "Y el pozo."] [vote: 3 for, 1 against, passed]
+    [postpone] [vote: 3 for, 1 against, passed]
+    """
+
+  with_tool(() => {
+    refused = refusal("copia.txt:1: these are the same minutes as febrero.txt")
+    expect run_with_four_members([
+      ("enero.txt", enero),
+      ("febrero.txt", febrero),
+      ("copia.txt", febrero),
+    ]) == refused
+
+    traced = run_command("--trace rules.txt enero.txt febrero.txt copia.txt")
+    expect traced.stderr == refused.stderr and not traced.stdout.contains("copia.txt")
+  })
+}
+
 test "a refused file gives its place, and no register" with scenarios {
   with_tool(() => {
     expect run_command("rules.txt febrero.txt") == refusal("febrero.txt:5: there is no motion M2")
