@@ -353,6 +353,32 @@ test "a copy of earlier minutes is refused, before any of its marks is traced" w
   })
 }
 
+// These meetings are in order however they are arranged, so nothing else can refuse them.
+test "a run is refused just when a text returns, under any name" (_round: u8) with scenarios {
+  stories: List<Text> = ["", " ", " Llueve.", " llueve.", " [arrive: Ana Pérez]"]
+  with_tool(() => {
+    var files = List<(Text, Text)>(), expected: CommandResult? = none
+    for at in 0..=Sim.below(5) {
+      text = "[meeting: 2027-01-10]{sim.one_of(stories)}"
+      first = files.first_where(file => file.1 == text)?.0
+      name = if Sim.below(2) == 0 { first else "acta{at}" } else { "acta{at}" }
+      if expected is none and first is some(earlier) {
+        expected = refusal("{name}:1: these are the same minutes as {earlier}")
+      }
+
+      files.push((name, text))
+    }
+
+    clean = CommandResult {
+      exit_code: 0,
+      stdout: "REGISTER OF DECISIONS\n\nNo motions.\n\nNo flags.\n",
+    }
+
+    expect run_with_four_members(files.map(file => (file.0[..], file.1[..])))
+      == (expected else clean)
+  })
+}
+
 test "a refused file gives its place, and no register" with scenarios {
   with_tool(() => {
     expect run_command("rules.txt febrero.txt") == refusal("febrero.txt:5: there is no motion M2")
