@@ -1,9 +1,6 @@
 # Notes
 
 ## Open questions
-- **Should the same minutes be refused if they are given twice?** Here they are only if that puts a
-  mark out of order, since a date can have two meetings. A file that just resumes, amends and
-  postpones a motion has its amendment applied twice, with no flag.
 - **Should an inserted apostrophe attach to the word before it?** `’` used to and `'` didn't, which
   changed what a later amendment found. Now all three do, so "'an" after "K" gives "K'an", unless a
   later apostrophe closes it as a quotation, as in "'La Loma'".
@@ -61,6 +58,8 @@
   gets one flag, at the place where it was moved. These follow all others, in the register's order.
 - A motion to postpone lapses with its meeting. A postponement has no date, and nothing checks when
   the motion returns.
+- Two files are the same minutes if their texts are equal once the invisible characters above are
+  dropped. The later one is refused when its turn comes, so `--trace` shows the files before it.
 - These marks are refused: a vote, amendment, postponement or withdrawal with nothing pending; a new
   or resumed motion while another is pending; an amendment or a second postponement while a
   postponement is pending; resuming a decided motion; a kind with no rule; and a meeting that is

@@ -10,7 +10,7 @@ import system
 import ./assembly { Assembly }
 import ./bylaws
 import ./marks
-import ./place { Mistake }
+import ./place { Mistake, Place }
 import ./register
 
 // Follows the motions, amendments and votes that are marked in an assembly's minutes, and prints a
@@ -39,8 +39,15 @@ fn name_of(file: cli.File) -> Text { printf.replace_control_chars(file.text()) }
 
 fn follow_minutes(options: Options) -> Assembly {
   var assembly = Assembly(bylaws.parse(name_of(options.rules), read(options.rules)))
+  var names_by_text = Map<Text, Text>()
   for file in options.minutes {
-    for mark in marks.parse(name_of(file), read(file)) {
+    (name, text) = (name_of(file), read(file))
+    if names_by_text.get(text) is some(earlier) {
+      fail Place { file: name, line: 1 }.mistake("these are the same minutes as {earlier}")
+    }
+
+    names_by_text[text] = name
+    for mark in marks.parse(name, text) {
       assembly.follow(mark)
       if options.trace {
         Console.print("{mark.place}: {register.describe_floor(assembly)}")

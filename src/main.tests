@@ -350,6 +350,9 @@ test "a copy of earlier minutes is refused, before any of its marks is traced" w
 
     traced = run_command("--trace rules.txt enero.txt febrero.txt copia.txt")
     expect traced.stderr == refused.stderr and not traced.stdout.contains("copia.txt")
+
+    write_file("copia.txt", "\u{feff}{febrero}")
+    expect run_command("rules.txt enero.txt febrero.txt copia.txt") == refused
   })
 }
 
