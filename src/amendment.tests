@@ -51,6 +51,13 @@ test "an insertion may complete the number or the word that it follows, but not 
   expect amended("el ciclo", :insert_after(Wording("ciclo")), "’27") == "el ciclo ’27"
 }
 
+test "an insertion completes only the word that it follows, and never the next" {
+  (named, mark) = (each("Recargo:", "(a)", "5%", "a"), each(".", ",", ":", "/", "-", "'", "’", "´"))
+  (own, next) = (each("desde 2028", "hoy"), each("5", "b"))
+  expect amended("{named} {mark}{next}", :insert_after(Wording(named)), own)
+    == "{named} {own} {mark}{next}"
+}
+
 test "any apostrophe may complete a word, and any pair of them may quote" {
   mark = each("'", "’", "´")
   expect amended("en $1 hoy", :insert_after(Wording("1")), "{mark}500,000")

@@ -382,6 +382,35 @@ test "a run is refused just when a text returns, under any name" (_round: u8) wi
   })
 }
 
+test "an insertion doesn't run into the number after it" with scenarios {
+  acta = """
+    [meeting: 2027-01-03] [arrive: Ana Pérez, Benito Ruiz, Celia Montes, Darío Luna]
+    [motion: M1, ordinary, "Recargo: .5% al mes."]
+    [amend: insert "desde 2028" after "Recargo:"] [vote: 3 for, 1 against, passed]
+    [vote: 3 for, 1 against, passed]
+    """
+
+  stdout = """
+    REGISTER OF DECISIONS
+
+    M1 (ordinary): ADOPTED on 2027-01-03
+      Wording:  “Recargo: desde 2028 .5% al mes.”
+      As moved: “Recargo: .5% al mes.”
+      2027-01-03 acta.txt:2: moved
+      2027-01-03 acta.txt:3: amendment 1 (insert “desde 2028” after “Recargo:”) passed
+          3 for, 1 against, 0 abstaining; 4 of 4 present; needed 3 (more than 1/2 of votes cast)
+      2027-01-03 acta.txt:4: the motion passed
+          3 for, 1 against, 0 abstaining; 4 of 4 present; needed 3 (more than 1/2 of votes cast)
+
+    No flags.
+
+    """
+
+  with_tool(() => {
+    expect run_with_four_members([("acta.txt", acta)]) == CommandResult { exit_code: 0, stdout }
+  })
+}
+
 test "a refused file gives its place, and no register" with scenarios {
   with_tool(() => {
     expect run_command("rules.txt febrero.txt") == refusal("febrero.txt:5: there is no motion M2")

@@ -207,6 +207,15 @@ fn Wording.joins_alike_at(self, at: Size) -> Bool {
   @words[at - 1].bytes.last()?.is_digit() == @words[at + 1].bytes.first()?.is_digit()
 }
 
+spec fn has_space_at(wording: Wording, at: Int) -> Bool {
+  0 <= at < wording.layouts.size and wording.layouts[at].has_space_before
+}
+
+// Says that no mark joins word `at` to the word before it.
+spec fn is_parted_at(wording: Wording, at: Int) -> Bool {
+  not wording.joins_at(at - 1) and not wording.joins_at(at)
+}
+
 // Puts `new` in place of the words in `start..end`. Only the spaces at the seams may change. Words
 // that were apart aren't joined, but if `may_complete`, `new` can finish the word before it, as
 // ".50" does "500".
@@ -222,6 +231,17 @@ pub fn Wording.spliced(
   claim every at, was in @layouts[..start] + new.layouts + @layouts[end..] {
     result.layouts[at].shape == was.shape
       and (at == start or at == start + new.words.size or result.layouts[at] == was)
+  }
+
+  // No mark joins across a seam that is new or had a space, except where `new` may finish a word.
+  spec is_inserted = start == end and not new.words.is_empty()
+  claim if (is_inserted or has_space_at(self, start)) and not may_complete {
+    is_parted_at(result, start)
+  }
+
+  claim if (is_inserted or has_space_at(self, end))
+      and not (may_complete and new.words.is_empty()) {
+    is_parted_at(result, start + new.words.size)
   }
 
   words = @words[..start] + new.words + @words[end..]
