@@ -1,9 +1,9 @@
 # Notes
 
 ## Open questions
-- **Should an inserted apostrophe attach to the word before it?** `’` used to and `'` didn't, which
-  changed what a later amendment found. Now all three do, so "'an" after "K" gives "K'an", unless a
-  later apostrophe closes it as a quotation, as in "'La Loma'".
+- **Should a misplaced `by` be refused?** Read as names, `[admit: Ana, Rosa by M1]` and
+  `[admit: by M1, Rosa]` would change the roll with no vote. So an admission or a removal is refused
+  if a name in it has the word "by". "Byron" and "Abby" are fine.
 
 ## Rules that must always hold
 1. Only an amendment that passed changes the wording beneath it.
@@ -14,18 +14,31 @@
 4. A vote with more ballots than eligible people present is always flagged.
 5. A vote that disagrees with its recorded outcome is always flagged.
 6. A postponed proposal returns just as it was left, and a decided one never changes again.
-7. Only members on the roll count as present, and each counts once.
+7. Only current members count as present, and each counts once.
 8. If a run has no flags, every motion in it was decided, withdrawn or postponed.
 9. Which apostrophe was typed never changes where an amendment's words are found.
 10. A vote taken after an unknown name left that meeting always puts its motion in doubt.
+11. Each vote is tested against the roll and rules as they stood when it was taken. No later change
+    alters its count or outcome.
+12. A change that names a motion is made only if that motion was adopted.
 
 ## Other rules that a user would notice
 - The count stands over the recorded outcome, and a void vote passes nothing. But a postponement is
   followed as it was recorded, even on a void vote, and is flagged all the same.
 - The marks and the register are in English. The narrative, the names, the kinds of question and the
   wording can be in any language.
-- One run has one roll and one set of rules, for all the minutes that it is given. So a member who
-  joined later raises the quorum of earlier meetings too.
+- The rules file says how things stood at first. `admit`, `remove` and `rule` marks change that from
+  where they stand, through later files, and the register lists each change.
+- An admitted guest who is in the room counts as present at once. Anyone else has to arrive
+  afterwards, even an unknown name or a former member who had been marked as arriving.
+- A guest who was admitted and then removed is a former member, and not a guest again.
+- Admitting an unknown name that has left doesn't lift the doubt on that meeting's votes.
+- Admitting a member or removing someone who isn't one is flagged, but puts no motion in doubt, even
+  if the mark names one. The mark's other names still take effect.
+- A mark whose motion isn't ADOPTED gets its one flag whatever its names are, even if it would have
+  removed the last member. An unknown kind or a bad setting is still refused.
+- A rule mark is listed as a change even if the setting already had that value.
+- `tie: none` is for rule marks only. Once a kind has a second call quorum, no mark takes it away.
 - The chair may vote and then break a tie: with 8 present, 4 to 4 and a casting vote isn't flagged.
 - Every vote closes its question, even a void one. If a vote was taken again, mark only the count
   that stood, or move the question again.
@@ -34,7 +47,7 @@
   does so even if the same name had arrived. A second call is a new meeting, and starts afresh.
 - A label names one motion across all the files of a run. A motion's amendments are numbered from 1.
 - Names, labels and kinds are compared without regard to case or spacing, but accents count. A name
-  can't have a comma or a `#` in it.
+  can't have a comma in it, nor a `#` if it is in the rules file.
 - A proxy is marked as the arrival of the member whom they stand for.
 - A casting vote for adds one vote to that side, which must then still reach the majority, both of
   the rule's base and of the votes on the two sides. So 2 to 2 and a casting vote is 3 of 5, and
@@ -48,6 +61,8 @@
   "1,500". That holds too where an amendment brought them together.
 - The three apostrophes are spaced alike at an amendment's seams. One that stands alone sticks to
   the word before it. They are the same character in a wording, but not in a name on the roll.
+- An inserted apostrophe attaches to the word before it, so "'an" after "K" gives "K'an", unless a
+  later one closes it as a quotation, as in "'La Loma'".
 - An amendment doesn't join words that were apart, so changing "5" to ".5" in "2027 5%" gives
   "2027 .5%". Only `insert … after` may complete what it names, digits with digits (".50" after
   "500") or letters with letters.
@@ -62,5 +77,6 @@
   dropped. The later one is refused when its turn comes, so `--trace` shows the files before it.
 - These marks are refused: a vote, amendment, postponement or withdrawal with nothing pending; a new
   or resumed motion while another is pending; an amendment or a second postponement while a
-  postponement is pending; resuming a decided motion; a kind with no rule; and a meeting that is
-  dated before the one before it. Only the first mistake is reported.
+  postponement is pending; resuming a decided motion; a kind with no rule; a meeting that is dated
+  before the one before it; a change by a label that hasn't been moved; a rule mark with a bad
+  setting or no `by`; and removing the last member. Only the first mistake is reported.
