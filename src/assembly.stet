@@ -7,7 +7,7 @@ import ./bylaws { Bylaws }
 import ./majority {
   Call, Outcome, Room, Rule, has_stray_casting_vote, is_overcounted, is_quorate, passes,
 }
-import ./marks { Event, Mark, Proposal, Vote }
+import ./marks { Event, Mark, Proposal, Revision, Vote }
 import ./motion { applies_last, drops_last, reads_the_same, stacks }
 import ./place { Place }
 import ./poll { Fault, Poll }
@@ -25,6 +25,12 @@ pub type Concern =
 // Something that the secretary should check. Unlike a Mistake, it doesn't stop the register.
 pub data Flag { place: Place, concern: Concern }
 
+// `members` is the size of the roll just afterwards.
+pub type Effect = admitted(name: Text, members: Size)
+
+// A change to the roll or the rules that was made.
+pub data Change { stamp: Stamp, effect: Effect }
+
 type Passage = arrival | departure
 
 data Meeting { date: Date, call: Call }
@@ -36,7 +42,8 @@ pub type Assembly {
   pub readonly motions: List<Business> = [],  // in the order that they were moved
   positions: Map<NameKey, Size> = Map(),      // of each label in `motions`
   floor: Size? = none,                        // the position of the motion that is being discussed
-  flags: List<Flag> = [],                     // on the marks so far. See `final_flags`.
+  pub readonly changes: List<Change> = [],
+  flags: List<Flag> = [],  // on the marks so far. See `final_flags`.
 }
   claim if @floor is some(at) { at < @motions.size and @motions[at].status is :pending }
 
@@ -199,6 +206,7 @@ pub fn Assembly.follow(edit self, mark: Mark) {
     :vote(vote) => @vote(vote, place)
     :withdraw => @withdraw(place)
     :resume(label) => @resume(label, place)
+    :revise(revision) => @revise(revision, place)
   }
 }
 
@@ -342,4 +350,16 @@ fn Assembly.vote(edit self, vote: Vote, place: Place) {
   }
 
   if @motions[at].status is not :pending { @floor = none }
+}
+
+fn Assembly.revise(edit self, revision: Revision, place: Place) {
+  stamp = @stamp(place)
+  :admit(names) = revision
+  for name in names {
+    if @roll.admit(name) is some(slip) {
+      @flags.push(Flag { place, concern: :attendance(name, slip) })
+    } else {
+      @changes.push(Change { stamp, effect: :admitted(name, @roll.members.size) })
+    }
+  }
 }

@@ -111,6 +111,21 @@ test "an amendment that doesn't fit is flagged" {
     == "pending Pagar $500. | M1 missing"
 }
 
+test "an admission raises the quorum of later votes only" {
+  vote = "[vote: 5 for, 0 against, passed]"
+  expect summary(
+    `[motion: M1, land, "Cercar."]`
+      + vote
+      + `[motion: M2, land, "Rentar."] [admit: Flor, Gil]`
+      + vote
+  ) == "adopted Cercar. | void Rentar. | M2 no_quorum | M2 disagrees_with_record"
+}
+
+test "admitting an unknown name that left doesn't make the attendance certain" {
+  expect summary("[leave: Zoe] [admit: Zoe] {fee} [vote: 5 for, 0 against, passed]")
+    == "adopted Pagar $500. | Zoe not_on_roll | M1 uncertain_attendance"
+}
+
 test "marks that can't be followed are refused" {
   (minutes, message) = each(
     ("[vote: 1 for, 0 against, passed]", "there is no pending question to vote on"),

@@ -29,8 +29,8 @@ pub fn parse(file: Str, text: Str) -> Bylaws {
     setting = before.trim().lower_ascii()
     value = after.trim()
     match setting {
-      "member" => people.add_member(new_name(people, value, place))
-      "guest" => people.add_guest(new_name(people, value, place))
+      "member" => _ = people.admit(new_name(people, value, place))
+      "guest" => people.add_guest(NameKey(new_name(people, value, place)))
       "kind" => drafts.push(Draft { place, kind: value })
       else => {
         if drafts.is_empty() { fail place.mistake(`expected "member", "guest" or "kind"`) }
@@ -56,14 +56,13 @@ pub fn parse(file: Str, text: Str) -> Bylaws {
   Bylaws { roll: people, rules }
 }
 
-fn new_name(people: Roll, name: Str, place: Place) -> NameKey {
+fn new_name(people: Roll, name: Str, place: Place) -> Text {
   if name.is_empty() or name.has(',') {
     fail place.mistake("write one name on each line, with no comma in it")
   }
 
-  key = NameKey(name)
-  if people.lists(key) { fail place.mistake("{name} is listed twice") }
-  key
+  if people.lists(NameKey(name)) { fail place.mistake("{name} is listed twice") }
+  name
 }
 
 fn Draft.set(edit self, setting: Str, value: Str, place: Place) {

@@ -22,7 +22,8 @@ fn refusal(text: Str) -> Text {
 
 test "the roll and the rules are read" {
   bylaws = parse("rules", ejido)
-  expect bylaws.roll.members == Set.of([NameKey("Ana Pérez"), NameKey("Beto Ruiz")])
+  expect bylaws.roll.members.keys() == [NameKey("Ana Pérez"), NameKey("Beto Ruiz")]
+  expect bylaws.roll.names_in_order() == ["Ana Pérez", "Beto Ruiz"]
   expect bylaws.roll.guests == Set.of([NameKey("Lic. Soto")])
   expect bylaws.rules.get(NameKey("uso común")) == Rule {
     quorum: Share { is_strict: false, numerator: 3, denominator: 4 },

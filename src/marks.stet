@@ -10,6 +10,9 @@ import ./wording { Wording }
 pub data Proposal { label: Text, kind: Text, wording: Wording }
 pub data Vote { tally: Tally, is_recorded_as_passed: Bool }
 
+// A change to the roll or the rules, which holds from its mark on.
+pub type Revision = admit(List<Text>)
+
 pub type Event =
   | meeting(Date, Call)
   | arrive(List<Text>)
@@ -20,6 +23,7 @@ pub type Event =
   | vote(Vote)
   | withdraw
   | resume(Text)
+  | revise(Revision)
 
 pub data Mark { place: Place, event: Event }
 
@@ -33,6 +37,7 @@ table Keyword | form: Str {
   vote        | "[vote: 7 for, 3 against, 1 abstaining, passed], or failed"
   withdraw    | "[withdraw]"
   resume      | "[resume: LABEL]"
+  admit       | "[admit: NAME, NAME]"
 }
 
 // Reads one file of minutes. It has to begin a meeting, so that nobody is counted as present
@@ -78,6 +83,7 @@ fn parse_details(keyword: Keyword, details: Str) -> Event? {
     :vote => :vote(try parse_vote(details))
     :withdraw => if details.is_empty() { :withdraw } else { none }
     :resume => if try items(details) is [label] { :resume(label) } else { none }
+    :admit => :revise(:admit(try items(details)))
   }
 }
 

@@ -64,6 +64,8 @@ test "a mark that isn't in its form is refused" {
     "postpone: M1",
     "withdraw: M1",
     "resume: M1, M2",
+    "admit",
+    "admit: Ana,",
     "vote: 7 for, 3 against",
     "vote: 7 for, passed",
     "vote: 3 against, 7 for, passed",

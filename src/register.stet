@@ -1,6 +1,6 @@
-// Writes the register of decisions, and the flags below it.
+// Writes the register of decisions, and below it the changes to the roll and rules, and the flags.
 import ./amendment { Amendment }
-import ./assembly { Assembly, Concern, Flag, Subject, is_about }
+import ./assembly { Assembly, Change, Concern, Flag, Subject, is_about }
 import ./business { Business, Question, Step }
 import ./majority { Share }
 import ./motion { Numbered }
@@ -14,6 +14,15 @@ pub fn write(assembly: Assembly) -> Text {
   if assembly.motions.is_empty() { text.add("\nNo motions.\n") }
   for business in assembly.motions {
     text.add("\n{entry(business, in_doubt.has(business.proposal.label))}")
+  }
+
+  if not assembly.changes.is_empty() {
+    text.add("\nCHANGES\n\n")
+    for change in assembly.changes {
+      text.add("{change.stamp.date} {change.stamp.place}: {describe_effect(change)}\n")
+    }
+
+    text.add("Roll now: {assembly.roll.names_in_order().join(", ")}\n")
   }
 
   text.add(if flags.is_empty() { "\nNo flags.\n" } else { "\nFLAGS\n\n" })
@@ -153,6 +162,12 @@ fn describe_count(poll: Poll) -> Text {
   text
 }
 
+fn describe_effect(change: Change) -> Text {
+  match change.effect {
+    :admitted(name, members) => "{name} admitted; {members} on the roll"
+  }
+}
+
 fn describe_subject(subject: Subject) -> Text {
   match subject.question {
     :motion => subject.label
@@ -183,6 +198,7 @@ fn describe_concern(concern: Concern) -> Text {
     :attendance(name, :not_on_roll) => "{name} is neither a member nor a guest, and isn't counted"
     :attendance(name, :already_present) => "{name} arrives, but was already present"
     :attendance(name, :not_present) => "{name} leaves, but wasn't present"
+    :attendance(name, :already_member) => "{name} is admitted, but was already a member"
     :count(subject, poll, fault) => "{describe_subject(subject)}: {describe_fault(fault, poll)}"
     :wording(subject, :missing) =>
       "{describe_subject(subject)}: the words that it names aren't in the wording beneath it"

@@ -110,3 +110,28 @@ test "the steps and the flags that the example doesn't have" {
 
     """
 }
+
+const founders = "Ana Pérez, Benito Ruiz, Celia Montes, Darío Luna, Eva Castañeda, Fermín Ochoa, Gloria Téllez, Hilario Vega, Inés Robles, Jacinto Mora, Lucía Núñez, Mateo Salas"
+
+test "the changes and the roll come before the flags" {
+  expect register_of("{opening}[admit: Zoe, ana pérez, LIC. SOTO]") == """
+    REGISTER OF DECISIONS
+
+    No motions.
+
+    CHANGES
+
+    2027-01-10 acta:2: Zoe admitted; 13 on the roll
+    2027-01-10 acta:2: LIC. SOTO admitted; 14 on the roll
+    Roll now: {founders}, Zoe, LIC. SOTO
+
+    FLAGS
+
+    acta:2: ana pérez is admitted, but was already a member
+
+    """
+}
+
+test "a mark that changed nothing is no change" {
+  expect not register_of("{opening}[admit: Ana Pérez]").contains("CHANGES")
+}

@@ -8,14 +8,20 @@ pub fn NameKey.new(name: Str) -> NameKey {
   NameKey { folded: unicode.name_key(unicode.words(name).join(" ")) }
 }
 
-// Why an arrival or a departure didn't change who is present.
-pub type Slip = not_on_roll | already_present | not_present
+// Why a name in a mark changed nothing.
+pub type Slip = not_on_roll | already_present | not_present | already_member
+
+// A member's name as it was spelled when they last joined, and how many joinings came before that.
+pub data Member { name: Text, turn: Int }
 
 // Guests may come and go, but have no vote, so they are never counted.
 pub type Roll {
-  pub readonly members: Set<NameKey> = Set(),
+  pub readonly members: Map<NameKey, Member> = Map(),
   pub readonly guests: Set<NameKey> = Set(),
   pub readonly present: Set<NameKey> = Set(),
+  // They are present as soon as they are admitted.
+  pub readonly guests_in_room: Set<NameKey> = Set(),
+  joinings: Int = 0,
 
   // An unknown name has left this meeting. It may have been a member's, who still counts.
   pub readonly is_uncertain: Bool = false,
@@ -26,7 +32,19 @@ pub fn Roll.new() -> Roll { Roll {} }
 
 pub fn Roll.lists(self, name: NameKey) -> Bool { @members.has(name) or @guests.has(name) }
 
-pub fn Roll.add_member(edit self, name: NameKey) { _ = @members.add(name) }
+pub fn Roll.names_in_order(self) -> List<Text> {
+  @members.values().sorted_by(member => member.turn).map(member => member.name)
+}
+
+pub fn Roll.admit(edit self, name: Str) -> Slip? {
+  person = NameKey(name)
+  if @members.has(person) { return :already_member }
+  @members[person] = Member { name, turn: @joinings }
+  @joinings += 1
+  @guests.swap_remove(person)
+  if @guests_in_room.swap_remove(person) { @present.add(person) }
+  none
+}
 
 pub fn Roll.add_guest(edit self, name: NameKey) { _ = @guests.add(name) }
 
@@ -34,6 +52,7 @@ pub fn Roll.empty_the_room(edit self) {
   claim @present.size == 0
 
   @present = Set()
+  @guests_in_room = Set()
   @is_uncertain = false
 }
 
@@ -42,8 +61,13 @@ pub fn Roll.arrive(edit self, name: NameKey) -> Slip? {
     @present.has(other) == ((old @present).has(other) or (other == name and @members.has(name)))
   }
 
-  if not @members.has(name) { return @slip_of_outsider(name) }
-  if @present.add(name) { none } else { :already_present }
+  if @members.has(name) {
+    return if @present.add(name) { none } else { :already_present }
+  }
+
+  if not @guests.has(name) { return :not_on_roll }
+  @guests_in_room.add(name)
+  none
 }
 
 pub fn Roll.leave(edit self, name: NameKey) -> Slip? {
@@ -51,11 +75,12 @@ pub fn Roll.leave(edit self, name: NameKey) -> Slip? {
     @present.has(other) == ((old @present).has(other) and other != name)
   }
 
-  if not @lists(name) { @is_uncertain = true }
-  if not @members.has(name) { return @slip_of_outsider(name) }
-  if @present.swap_remove(name) { none } else { :not_present }
-}
+  if @members.has(name) {
+    return if @present.swap_remove(name) { none } else { :not_present }
+  }
 
-fn Roll.slip_of_outsider(self, name: NameKey) -> Slip? {
-  if @guests.has(name) { none } else { :not_on_roll }
+  @guests_in_room.swap_remove(name)
+  if @lists(name) { return none }
+  @is_uncertain = true
+  :not_on_roll
 }

@@ -1,6 +1,6 @@
 fn ana_and_a_guest() -> Roll {
   var roll = Roll()
-  roll.add_member(NameKey("Ana Pérez"))
+  _ = roll.admit("Ana Pérez")
   roll.add_guest(NameKey("Lic. Soto"))
   roll
 }
@@ -27,4 +27,34 @@ test "guests and strangers are never counted" {
   expect roll.present.size == 0
   expect roll.leave(NameKey("Lic. Soto")) is none
   expect roll.leave(NameKey("Beto")) == :not_on_roll
+}
+
+test "an admitted guest is present at once, if they are in the room" {
+  var roll = ana_and_a_guest()
+  _ = roll.arrive(NameKey("Lic. Soto"))
+  expect roll.admit("lic. soto") is none
+  expect roll.present.size == 1 and roll.guests.is_empty()
+  expect roll.arrive(NameKey("Lic. Soto")) == :already_present
+  expect roll.names_in_order() == ["Ana Pérez", "lic. soto"]
+}
+
+test "a guest who left, or who came to an earlier meeting, has to arrive again" (has_left: Bool) {
+  var roll = ana_and_a_guest()
+  for _ in 0..2 { _ = roll.arrive(NameKey("Lic. Soto")) }
+  if has_left { _ = roll.leave(NameKey("Lic. Soto")) } else { roll.empty_the_room() }
+  expect roll.admit("Lic. Soto") is none and roll.present.size == 0
+  expect roll.arrive(NameKey("Lic. Soto")) is none and roll.present.size == 1
+}
+
+test "a stranger who is admitted has to arrive afterwards" {
+  var roll = ana_and_a_guest()
+  _ = roll.arrive(NameKey("Beto"))
+  expect roll.admit("Beto") is none and roll.present.size == 0
+  expect roll.arrive(NameKey("Beto")) is none and roll.present.size == 1
+}
+
+test "admitting a member changes nothing" {
+  var roll = ana_and_a_guest()
+  expect roll.admit("ANA PÉREZ") == :already_member
+  expect roll == ana_and_a_guest()
 }
