@@ -26,7 +26,7 @@ pub type Concern =
 pub data Flag { place: Place, concern: Concern }
 
 // `members` is the size of the roll just afterwards.
-pub type Effect = admitted(name: Text, members: Size)
+pub type Effect = admitted(name: Text, members: Size) | removed(name: Text, members: Size)
 
 // A change to the roll or the rules that was made.
 pub data Change { stamp: Stamp, effect: Effect }
@@ -354,12 +354,32 @@ fn Assembly.vote(edit self, vote: Vote, place: Place) {
 
 fn Assembly.revise(edit self, revision: Revision, place: Place) {
   stamp = @stamp(place)
-  :admit(names) = revision
+  match revision {
+    :admit(names) => @admit(names, stamp)
+    :remove(names) => @remove(names, stamp)
+  }
+}
+
+fn Assembly.admit(edit self, names: [Text], stamp: Stamp) {
   for name in names {
     if @roll.admit(name) is some(slip) {
-      @flags.push(Flag { place, concern: :attendance(name, slip) })
+      @flags.push(Flag { place: stamp.place, concern: :attendance(name, slip) })
     } else {
       @changes.push(Change { stamp, effect: :admitted(name, @roll.members.size) })
+    }
+  }
+}
+
+fn Assembly.remove(edit self, names: [Text], stamp: Stamp) {
+  if not @roll.has_member_besides(names) {
+    fail stamp.place.mistake("the last member can't be removed")
+  }
+
+  for name in names {
+    if @roll.remove(NameKey(name)) is some(slip) {
+      @flags.push(Flag { place: stamp.place, concern: :attendance(name, slip) })
+    } else {
+      @changes.push(Change { stamp, effect: :removed(name, @roll.members.size) })
     }
   }
 }

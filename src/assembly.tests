@@ -126,12 +126,17 @@ test "admitting an unknown name that left doesn't make the attendance certain" {
     == "adopted Pagar $500. | Zoe not_on_roll | M1 uncertain_attendance"
 }
 
+test "one member is enough, however often the others are named" {
+  expect summary("[remove: Ana, Beto, Chela, Darío, ana, Zoe]") == "ana not_member | Zoe not_member"
+}
+
 test "marks that can't be followed are refused" {
   (minutes, message) = each(
     ("[vote: 1 for, 0 against, passed]", "there is no pending question to vote on"),
     (`[amend: add "Hoy."]`, "there is no pending question to amend"),
     ("[postpone]", "there is no pending question to postpone"),
     ("[withdraw]", "there is no pending question to withdraw"),
+    ("[remove: Ana, Beto, Zoe, Chela, Darío, EVA]", "the last member can't be removed"),
     ("[resume: M9]", "there is no motion M9"),
     ("[meeting: 2027-01-09]", "this meeting is earlier than the one before it, on 2027-01-10"),
     (`[motion: M1, water, "Regar."]`, `the rules have no "kind: water"`),

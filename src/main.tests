@@ -33,11 +33,34 @@ const four_members = """
   majority: more than 1/2 of votes cast
   """
 
+const founding_rules = """
+  member: Ana Pérez
+  member: Benito Ruiz
+  member: Celia Montes
+  member: Darío Luna
+  guest: Rosa Mora
+  guest: Pedro Gil
+  kind: ordinary
+  quorum: more than 1/2
+  majority: more than 1/2 of votes cast
+  tie: casting vote
+  kind: land
+  quorum: at least 3/4
+  majority: at least 2/3 of members present
+  kind: postponement
+  quorum: none
+  majority: more than 1/2 of votes cast
+  """
+
 // Saves each file of minutes under its name, and runs the tool on them in order.
-fn run_with_four_members(files: [(Str, Str)]) -> CommandResult {
-  write_file("rules.txt", four_members)
+fn run_with_rules(rules_text: Str, files: [(Str, Str)]) -> CommandResult {
+  write_file("rules.txt", rules_text)
   for (name, text) in files { write_file(name, text) }
   run_command("rules.txt {files.map(file => file.0).join(" ")}")
+}
+
+fn run_with_four_members(files: [(Str, Str)]) -> CommandResult {
+  run_with_rules(four_members, files)
 }
 
 test "the example's register, with its flags" with scenarios {
@@ -408,6 +431,110 @@ test "an insertion doesn't run into the number after it" with scenarios {
 
   with_tool(() => {
     expect run_with_four_members([("acta.txt", acta)]) == CommandResult { exit_code: 0, stdout }
+  })
+}
+
+test "an heir takes a member's place, and the earlier vote stands" with scenarios {
+  enero = """
+    [meeting: 2027-01-03] [arrive: Ana Pérez, Benito Ruiz, Darío Luna]
+    [motion: M1, land, "Rentar La Loma."] [vote: 2 for, 1 against, passed]
+    """
+
+  febrero = """
+    [meeting: 2027-02-07] Falleció don Darío [remove: Darío Luna], y lo sucede [admit: Elena Luna].
+    [arrive: Ana Pérez, Benito Ruiz, Elena Luna]
+    [motion: M2, land, "Rentar El Llano."] [vote: 3 for, 0 against, passed]
+    """
+
+  stdout = """
+    REGISTER OF DECISIONS
+
+    M1 (land): ADOPTED on 2027-01-03
+      Wording:  “Rentar La Loma.”
+      2027-01-03 enero.txt:2: moved
+      2027-01-03 enero.txt:2: the motion passed
+          2 for, 1 against, 0 abstaining; 3 of 4 present; needed 2 (at least 2/3 of members present)
+
+    M2 (land): ADOPTED on 2027-02-07
+      Wording:  “Rentar El Llano.”
+      2027-02-07 febrero.txt:3: moved
+      2027-02-07 febrero.txt:3: the motion passed
+          3 for, 0 against, 0 abstaining; 3 of 4 present; needed 2 (at least 2/3 of members present)
+
+    CHANGES
+
+    2027-02-07 febrero.txt:1: Darío Luna removed; 3 on the roll
+    2027-02-07 febrero.txt:1: Elena Luna admitted; 4 on the roll
+    Roll now: Ana Pérez, Benito Ruiz, Celia Montes, Elena Luna
+
+    No flags.
+
+    """
+
+  with_tool(() => {
+    expect run_with_rules(founding_rules, [("enero.txt", enero), ("febrero.txt", febrero)])
+      == CommandResult { exit_code: 0, stdout }
+  })
+}
+
+test "names are admitted and removed in order, and a slip changes nothing" with scenarios {
+  acta = """
+    [meeting: 2027-01-03] [arrive: Ana Pérez, Benito Ruiz, Celia Montes, Darío Luna]
+    [admit: Ana Pérez, Saúl Paz, saúl paz]
+    [remove: Nadie, Rosa Mora, benito ruiz]
+    [admit: Benito RUIZ]
+    [motion: M1, ordinary, "Reparar el camino."] [vote: 2 for, 1 against, passed]
+    [motion: M2, ordinary, "Comprar una bomba."] [arrive: Benito Ruiz] [remove: Saúl Paz]
+    [vote: 3 for, 1 against, passed]
+    """
+
+  stdout = """
+    REGISTER OF DECISIONS
+
+    M1 (ordinary): ADOPTED on 2027-01-03
+      Wording:  “Reparar el camino.”
+      2027-01-03 acta.txt:5: moved
+      2027-01-03 acta.txt:5: the motion passed
+          2 for, 1 against, 0 abstaining; 3 of 5 present; needed 2 (more than 1/2 of votes cast)
+
+    M2 (ordinary): ADOPTED on 2027-01-03
+      Wording:  “Comprar una bomba.”
+      2027-01-03 acta.txt:6: moved
+      2027-01-03 acta.txt:7: the motion passed
+          3 for, 1 against, 0 abstaining; 4 of 4 present; needed 3 (more than 1/2 of votes cast)
+
+    CHANGES
+
+    2027-01-03 acta.txt:2: Saúl Paz admitted; 5 on the roll
+    2027-01-03 acta.txt:3: benito ruiz removed; 4 on the roll
+    2027-01-03 acta.txt:4: Benito RUIZ admitted; 5 on the roll
+    2027-01-03 acta.txt:6: Saúl Paz removed; 4 on the roll
+    Roll now: Ana Pérez, Celia Montes, Darío Luna, Benito RUIZ
+
+    FLAGS
+
+    acta.txt:2: Ana Pérez is admitted, but was already a member
+    acta.txt:2: saúl paz is admitted, but was already a member
+    acta.txt:3: Nadie is removed, but wasn't a member
+    acta.txt:3: Rosa Mora is removed, but wasn't a member
+
+    """
+
+  with_tool(() => {
+    expect run_with_rules(founding_rules, [("acta.txt", acta)])
+      == CommandResult { exit_code: 1, stdout }
+  })
+}
+
+test "removing the last member is refused" with scenarios {
+  acta = """
+    [meeting: 2027-01-03] [remove: Ana Pérez, Benito Ruiz]
+    [remove: Celia Montes, Darío Luna]
+    """
+
+  with_tool(() => {
+    expect run_with_rules(founding_rules, [("acta.txt", acta)])
+      == refusal("acta.txt:2: the last member can't be removed")
   })
 }
 

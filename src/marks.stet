@@ -11,7 +11,7 @@ pub data Proposal { label: Text, kind: Text, wording: Wording }
 pub data Vote { tally: Tally, is_recorded_as_passed: Bool }
 
 // A change to the roll or the rules, which holds from its mark on.
-pub type Revision = admit(List<Text>)
+pub type Revision = admit(List<Text>) | remove(List<Text>)
 
 pub type Event =
   | meeting(Date, Call)
@@ -38,6 +38,7 @@ table Keyword | form: Str {
   withdraw    | "[withdraw]"
   resume      | "[resume: LABEL]"
   admit       | "[admit: NAME, NAME]"
+  remove      | "[remove: NAME, NAME]"
 }
 
 // Reads one file of minutes. It has to begin a meeting, so that nobody is counted as present
@@ -84,6 +85,7 @@ fn parse_details(keyword: Keyword, details: Str) -> Event? {
     :withdraw => if details.is_empty() { :withdraw } else { none }
     :resume => if try items(details) is [label] { :resume(label) } else { none }
     :admit => :revise(:admit(try items(details)))
+    :remove => :revise(:remove(try items(details)))
   }
 }
 

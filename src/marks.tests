@@ -66,6 +66,7 @@ test "a mark that isn't in its form is refused" {
     "resume: M1, M2",
     "admit",
     "admit: Ana,",
+    "remove:",
     "vote: 7 for, 3 against",
     "vote: 7 for, passed",
     "vote: 3 against, 7 for, passed",

@@ -165,6 +165,7 @@ fn describe_count(poll: Poll) -> Text {
 fn describe_effect(change: Change) -> Text {
   match change.effect {
     :admitted(name, members) => "{name} admitted; {members} on the roll"
+    :removed(name, members) => "{name} removed; {members} on the roll"
   }
 }
 
@@ -196,9 +197,11 @@ fn describe_fault(fault: Fault, poll: Poll) -> Text {
 fn describe_concern(concern: Concern) -> Text {
   match concern {
     :attendance(name, :not_on_roll) => "{name} is neither a member nor a guest, and isn't counted"
+    :attendance(name, :no_longer_member) => "{name} is no longer a member, and isn't counted"
     :attendance(name, :already_present) => "{name} arrives, but was already present"
     :attendance(name, :not_present) => "{name} leaves, but wasn't present"
     :attendance(name, :already_member) => "{name} is admitted, but was already a member"
+    :attendance(name, :not_member) => "{name} is removed, but wasn't a member"
     :count(subject, poll, fault) => "{describe_subject(subject)}: {describe_fault(fault, poll)}"
     :wording(subject, :missing) =>
       "{describe_subject(subject)}: the words that it names aren't in the wording beneath it"

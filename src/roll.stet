@@ -9,7 +9,13 @@ pub fn NameKey.new(name: Str) -> NameKey {
 }
 
 // Why a name in a mark changed nothing.
-pub type Slip = not_on_roll | already_present | not_present | already_member
+pub type Slip =
+  | not_on_roll
+  | no_longer_member
+  | already_present
+  | not_present
+  | already_member
+  | not_member
 
 // A member's name as it was spelled when they last joined, and how many joinings came before that.
 pub data Member { name: Text, turn: Int }
@@ -18,6 +24,7 @@ pub data Member { name: Text, turn: Int }
 pub type Roll {
   pub readonly members: Map<NameKey, Member> = Map(),
   pub readonly guests: Set<NameKey> = Set(),
+  pub readonly former_members: Set<NameKey> = Set(),
   pub readonly present: Set<NameKey> = Set(),
   // They are present as soon as they are admitted.
   pub readonly guests_in_room: Set<NameKey> = Set(),
@@ -30,7 +37,14 @@ pub type Roll {
 
 pub fn Roll.new() -> Roll { Roll {} }
 
-pub fn Roll.lists(self, name: NameKey) -> Bool { @members.has(name) or @guests.has(name) }
+pub fn Roll.lists(self, name: NameKey) -> Bool {
+  @members.has(name) or @guests.has(name) or @former_members.has(name)
+}
+
+pub fn Roll.has_member_besides(self, names: [Text]) -> Bool {
+  named = Set.of(names.map(name => NameKey(name)))
+  @members.any((person, _) => not named.has(person))
+}
 
 pub fn Roll.names_in_order(self) -> List<Text> {
   @members.values().sorted_by(member => member.turn).map(member => member.name)
@@ -41,8 +55,16 @@ pub fn Roll.admit(edit self, name: Str) -> Slip? {
   if @members.has(person) { return :already_member }
   @members[person] = Member { name, turn: @joinings }
   @joinings += 1
+  @former_members.swap_remove(person)
   @guests.swap_remove(person)
   if @guests_in_room.swap_remove(person) { @present.add(person) }
+  none
+}
+
+pub fn Roll.remove(edit self, name: NameKey) -> Slip? {
+  if @members.swap_remove(name) is none { return :not_member }
+  @present.swap_remove(name)
+  @former_members.add(name)
   none
 }
 
@@ -65,6 +87,7 @@ pub fn Roll.arrive(edit self, name: NameKey) -> Slip? {
     return if @present.add(name) { none } else { :already_present }
   }
 
+  if @former_members.has(name) { return :no_longer_member }
   if not @guests.has(name) { return :not_on_roll }
   @guests_in_room.add(name)
   none

@@ -58,3 +58,26 @@ test "admitting a member changes nothing" {
   expect roll.admit("ANA PÉREZ") == :already_member
   expect roll == ana_and_a_guest()
 }
+
+test "a former member may leave, but isn't counted until admitted and back" {
+  name = each("Ana Pérez", "Lic. Soto")
+  var roll = ana_and_a_guest()
+  _ = roll.arrive(NameKey(name))
+  _ = roll.admit(name)
+  expect roll.remove(NameKey(name)) is none and roll.present.size == 0
+  expect roll.remove(NameKey(name)) == :not_member
+  for _ in 0..2 {
+    expect roll.leave(NameKey(name)) is none and not roll.is_uncertain
+  }
+
+  expect roll.arrive(NameKey(name)) == :no_longer_member
+  expect roll.admit(name) is none and roll.present.size == 0
+  expect roll.leave(NameKey(name)) == :not_present
+  expect roll.arrive(NameKey(name)) is none and roll.present.size == 1
+}
+
+test "removing a guest or a stranger changes nothing" {
+  var roll = ana_and_a_guest()
+  expect roll.remove(NameKey(each("Lic. Soto", "Beto"))) == :not_member
+  expect roll == ana_and_a_guest()
+}
