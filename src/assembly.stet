@@ -21,6 +21,7 @@ pub type Concern =
   | count(Subject, Poll, Fault)
   | wording(Subject, Misfit)
   | undecided(label: Text)
+  | not_adopted(label: Text)
 
 // Something that the secretary should check. Unlike a Mistake, it doesn't stop the register.
 pub data Flag { place: Place, concern: Concern }
@@ -29,7 +30,7 @@ pub data Flag { place: Place, concern: Concern }
 pub type Effect = admitted(name: Text, members: Size) | removed(name: Text, members: Size)
 
 // A change to the roll or the rules that was made.
-pub data Change { stamp: Stamp, effect: Effect }
+pub data Change { stamp: Stamp, by_label: Text?, effect: Effect }
 
 type Passage = arrival | departure
 
@@ -206,7 +207,7 @@ pub fn Assembly.follow(edit self, mark: Mark) {
     :vote(vote) => @vote(vote, place)
     :withdraw => @withdraw(place)
     :resume(label) => @resume(label, place)
-    :revise(revision) => @revise(revision, place)
+    :revise(revision, by_label) => @revise(revision, by_label, place)
   }
 }
 
@@ -269,6 +270,10 @@ fn Assembly.rule_for(self, kind: Str, place: Place) -> Rule {
   @rules.get(NameKey(kind)) else fail place.mistake("the rules have no \"kind: {kind}\"")
 }
 
+fn Assembly.position_of(self, label: Str, place: Place) -> Size {
+  @positions.get(NameKey(label)) else fail place.mistake("there is no motion {label}")
+}
+
 fn Assembly.check_floor_is_free(self, place: Place) {
   if @pending() is some(business) {
     fail place.mistake(
@@ -307,7 +312,7 @@ fn Assembly.move(edit self, proposal: Proposal, place: Place) {
 
 fn Assembly.resume(edit self, label: Str, place: Place) {
   @check_floor_is_free(place)
-  at = @positions.get(NameKey(label)) else fail place.mistake("there is no motion {label}")
+  at = @position_of(label, place)
   status = @motions[at].status
   if status.is_final {
     fail place.mistake("{label} can't return, since it is {status.name}")
@@ -352,25 +357,35 @@ fn Assembly.vote(edit self, vote: Vote, place: Place) {
   if @motions[at].status is not :pending { @floor = none }
 }
 
-fn Assembly.revise(edit self, revision: Revision, place: Place) {
+fn Assembly.revise(edit self, revision: Revision, by_label: Text?, place: Place) {
+  var as_moved: Text? = none
+  if by_label is some(label) {
+    business = @motions[@position_of(label, place)]
+    if business.status is not :adopted {
+      return @flags.push(Flag { place, concern: :not_adopted(business.proposal.label) })
+    }
+
+    as_moved = business.proposal.label
+  }
+
   stamp = @stamp(place)
   match revision {
-    :admit(names) => @admit(names, stamp)
-    :remove(names) => @remove(names, stamp)
+    :admit(names) => @admit(names, as_moved, stamp)
+    :remove(names) => @remove(names, as_moved, stamp)
   }
 }
 
-fn Assembly.admit(edit self, names: [Text], stamp: Stamp) {
+fn Assembly.admit(edit self, names: [Text], by_label: Text?, stamp: Stamp) {
   for name in names {
     if @roll.admit(name) is some(slip) {
       @flags.push(Flag { place: stamp.place, concern: :attendance(name, slip) })
     } else {
-      @changes.push(Change { stamp, effect: :admitted(name, @roll.members.size) })
+      @changes.push(Change { stamp, by_label, effect: :admitted(name, @roll.members.size) })
     }
   }
 }
 
-fn Assembly.remove(edit self, names: [Text], stamp: Stamp) {
+fn Assembly.remove(edit self, names: [Text], by_label: Text?, stamp: Stamp) {
   if not @roll.has_member_besides(names) {
     fail stamp.place.mistake("the last member can't be removed")
   }
@@ -379,7 +394,7 @@ fn Assembly.remove(edit self, names: [Text], stamp: Stamp) {
     if @roll.remove(NameKey(name)) is some(slip) {
       @flags.push(Flag { place: stamp.place, concern: :attendance(name, slip) })
     } else {
-      @changes.push(Change { stamp, effect: :removed(name, @roll.members.size) })
+      @changes.push(Change { stamp, by_label, effect: :removed(name, @roll.members.size) })
     }
   }
 }

@@ -46,6 +46,7 @@ fn summary(minutes: Str) -> Text {
     :count(subject, _, fault) => "{subject.label} {fault.name}"
     :wording(subject, misfit) => "{subject.label} {misfit.name}"
     :undecided(label) => "{label} undecided"
+    :not_adopted(label) => "{label} not_adopted"
   })
 
   (motions + flags).join(" | ")
@@ -130,6 +131,24 @@ test "one member is enough, however often the others are named" {
   expect summary("[remove: Ana, Beto, Chela, Darío, ana, Zoe]") == "ana not_member | Zoe not_member"
 }
 
+test "a change by a motion that isn't adopted gets one flag, and does nothing else" {
+  yes = "[vote: 5 for, 0 against, passed]"
+  so_far = fee + each(
+    "",
+    "[amend: add «Hoy.»] {yes}",
+    "[postpone] {yes}",
+    "[meeting: 2027-02-07]",
+    "[withdraw]",
+    "[vote: 2 for, 2 against, passed]",
+    "[vote: 6 for, 0 against, passed]",
+  )
+
+  change = each("admit: Ana, Zoe, Lic. Soto", "remove: Zoe, Ana, Beto, Chela, Darío, Eva")
+  minutes = "{so_far} [{change}, by m1]"
+  expect summary(minutes) == "{summary(so_far)} | M1 not_adopted"
+  expect Assembly { ..after(minutes), flags: after(so_far).flags } == after(so_far)
+}
+
 test "marks that can't be followed are refused" {
   (minutes, message) = each(
     ("[vote: 1 for, 0 against, passed]", "there is no pending question to vote on"),
@@ -137,6 +156,7 @@ test "marks that can't be followed are refused" {
     ("[postpone]", "there is no pending question to postpone"),
     ("[withdraw]", "there is no pending question to withdraw"),
     ("[remove: Ana, Beto, Zoe, Chela, Darío, EVA]", "the last member can't be removed"),
+    ("[remove: Ana, by M9]", "there is no motion M9"),
     ("[resume: M9]", "there is no motion M9"),
     ("[meeting: 2027-01-09]", "this meeting is earlier than the one before it, on 2027-01-10"),
     (`[motion: M1, water, "Regar."]`, `the rules have no "kind: water"`),

@@ -538,6 +538,176 @@ test "removing the last member is refused" with scenarios {
   })
 }
 
+test "of those whom a motion admits, only the guest in the room counts at once" with scenarios {
+  acta = """
+    [meeting: 2027-01-03] [arrive: Ana Pérez, Benito Ruiz, Celia Montes, Darío Luna]
+    [arrive: Rosa Mora, Pedro Gil] [leave: Pedro Gil]
+    [motion: M1, ordinary, "Aceptar a Rosa Mora, Pedro Gil y Saúl Paz."] [vote: 3 for, 1 against, passed]
+    [admit: Rosa Mora, Pedro Gil, Saúl Paz, by m1]
+    [motion: M2, ordinary, "Reparar el camino."] [vote: 3 for, 2 against, passed]
+    [motion: M3, land, "Rentar La Loma."] [vote: 5 for, 0 against, passed]
+    """
+
+  stdout = """
+    REGISTER OF DECISIONS
+
+    M1 (ordinary): ADOPTED on 2027-01-03
+      Wording:  “Aceptar a Rosa Mora, Pedro Gil y Saúl Paz.”
+      2027-01-03 acta.txt:3: moved
+      2027-01-03 acta.txt:3: the motion passed
+          3 for, 1 against, 0 abstaining; 4 of 4 present; needed 3 (more than 1/2 of votes cast)
+
+    M2 (ordinary): ADOPTED on 2027-01-03
+      Wording:  “Reparar el camino.”
+      2027-01-03 acta.txt:5: moved
+      2027-01-03 acta.txt:5: the motion passed
+          3 for, 2 against, 0 abstaining; 5 of 7 present; needed 3 (more than 1/2 of votes cast)
+
+    M3 (land): VOID on 2027-01-03, IN DOUBT (see the flags)
+      Wording:  “Rentar La Loma.”
+      2027-01-03 acta.txt:6: moved
+      2027-01-03 acta.txt:6: the motion had a void vote, but was recorded as passed
+          5 for, 0 against, 0 abstaining; 5 of 7 present
+
+    CHANGES
+
+    2027-01-03 acta.txt:4: Rosa Mora admitted by M1; 5 on the roll
+    2027-01-03 acta.txt:4: Pedro Gil admitted by M1; 6 on the roll
+    2027-01-03 acta.txt:4: Saúl Paz admitted by M1; 7 on the roll
+    Roll now: Ana Pérez, Benito Ruiz, Celia Montes, Darío Luna, Rosa Mora, Pedro Gil, Saúl Paz
+
+    FLAGS
+
+    acta.txt:6: M3: no quorum, with 5 present and 6 needed
+    acta.txt:6: M3: recorded as passed, but it had a void vote: 5 for, 0 against, 0 abstaining; 5 of 7 present
+
+    """
+
+  with_tool(() => {
+    expect run_with_rules(founding_rules, [("acta.txt", acta)])
+      == CommandResult { exit_code: 1, stdout }
+  })
+}
+
+test "a change isn't made by a motion that failed, or that passes later" with scenarios {
+  acta = """
+    [meeting: 2027-01-03] [arrive: Ana Pérez, Benito Ruiz, Celia Montes, Darío Luna] [arrive: Rosa Mora]
+    [motion: M1, ordinary, "Aceptar a Rosa Mora."] [vote: 2 for, 2 against, passed]
+    [admit: Rosa Mora, Ana Pérez, by M1]
+    [motion: M2, ordinary, "Reparar el camino."] [vote: 3 for, 2 against, passed]
+    [motion: M3, ordinary, "Separar a Darío Luna."] [remove: Darío Luna, by M3]
+    [vote: 3 for, 1 against, passed]
+    """
+
+  stdout = """
+    REGISTER OF DECISIONS
+
+    M1 (ordinary): REJECTED on 2027-01-03, IN DOUBT (see the flags)
+      Wording:  “Aceptar a Rosa Mora.”
+      2027-01-03 acta.txt:2: moved
+      2027-01-03 acta.txt:2: the motion failed, but was recorded as passed
+          2 for, 2 against, 0 abstaining; 4 of 4 present; needed 3 (more than 1/2 of votes cast)
+
+    M2 (ordinary): VOID on 2027-01-03, IN DOUBT (see the flags)
+      Wording:  “Reparar el camino.”
+      2027-01-03 acta.txt:4: moved
+      2027-01-03 acta.txt:4: the motion had a void vote, but was recorded as passed
+          3 for, 2 against, 0 abstaining; 4 of 4 present
+
+    M3 (ordinary): ADOPTED on 2027-01-03, IN DOUBT (see the flags)
+      Wording:  “Separar a Darío Luna.”
+      2027-01-03 acta.txt:5: moved
+      2027-01-03 acta.txt:6: the motion passed
+          3 for, 1 against, 0 abstaining; 4 of 4 present; needed 3 (more than 1/2 of votes cast)
+
+    FLAGS
+
+    acta.txt:2: M1: recorded as passed, but it failed: 2 for, 2 against, 0 abstaining; 4 of 4 present; needed 3 (more than 1/2 of votes cast)
+    acta.txt:3: M1: not adopted, so this change isn't made
+    acta.txt:4: M2: more ballots (5) than members present (4)
+    acta.txt:4: M2: recorded as passed, but it had a void vote: 3 for, 2 against, 0 abstaining; 4 of 4 present
+    acta.txt:5: M3: not adopted, so this change isn't made
+
+    """
+
+  with_tool(() => {
+    expect run_with_rules(founding_rules, [("acta.txt", acta)])
+      == CommandResult { exit_code: 1, stdout }
+  })
+}
+
+test "a motion that is adopted in doubt still removes a member" with scenarios {
+  acta = """
+    [meeting: 2027-01-03] [arrive: Ana Pérez, Benito Ruiz, Celia Montes, Darío Luna]
+    [motion: M1, ordinary, "Separar a Darío Luna."] [vote: 3 for, 1 against, failed]
+    [remove: Darío Luna, by M1]
+    [motion: M2, ordinary, "Reparar el camino."] [vote: 3 for, 1 against, passed]
+    [leave: Darío Luna]
+    [motion: M3, ordinary, "Comprar una bomba."] [vote: 2 for, 1 against, passed]
+    [meeting: 2027-02-07] [arrive: Ana Pérez, Benito Ruiz, Celia Montes, Darío Luna]
+    [motion: M4, land, "Rentar La Loma."] [vote: 2 for, 1 against, passed]
+    """
+
+  stdout = """
+    REGISTER OF DECISIONS
+
+    M1 (ordinary): ADOPTED on 2027-01-03, IN DOUBT (see the flags)
+      Wording:  “Separar a Darío Luna.”
+      2027-01-03 acta.txt:2: moved
+      2027-01-03 acta.txt:2: the motion passed, but was recorded as failed
+          3 for, 1 against, 0 abstaining; 4 of 4 present; needed 3 (more than 1/2 of votes cast)
+
+    M2 (ordinary): VOID on 2027-01-03, IN DOUBT (see the flags)
+      Wording:  “Reparar el camino.”
+      2027-01-03 acta.txt:4: moved
+      2027-01-03 acta.txt:4: the motion had a void vote, but was recorded as passed
+          3 for, 1 against, 0 abstaining; 3 of 3 present
+
+    M3 (ordinary): ADOPTED on 2027-01-03
+      Wording:  “Comprar una bomba.”
+      2027-01-03 acta.txt:6: moved
+      2027-01-03 acta.txt:6: the motion passed
+          2 for, 1 against, 0 abstaining; 3 of 3 present; needed 2 (more than 1/2 of votes cast)
+
+    M4 (land): ADOPTED on 2027-02-07
+      Wording:  “Rentar La Loma.”
+      2027-02-07 acta.txt:8: moved
+      2027-02-07 acta.txt:8: the motion passed
+          2 for, 1 against, 0 abstaining; 3 of 3 present; needed 2 (at least 2/3 of members present)
+
+    CHANGES
+
+    2027-01-03 acta.txt:3: Darío Luna removed by M1; 3 on the roll
+    Roll now: Ana Pérez, Benito Ruiz, Celia Montes
+
+    FLAGS
+
+    acta.txt:2: M1: recorded as failed, but it passed: 3 for, 1 against, 0 abstaining; 4 of 4 present; needed 3 (more than 1/2 of votes cast)
+    acta.txt:4: M2: more ballots (4) than members present (3)
+    acta.txt:4: M2: recorded as passed, but it had a void vote: 3 for, 1 against, 0 abstaining; 3 of 3 present
+    acta.txt:7: Darío Luna is no longer a member, and isn't counted
+
+    """
+
+  with_tool(() => {
+    expect run_with_rules(founding_rules, [("acta.txt", acta)])
+      == CommandResult { exit_code: 1, stdout }
+  })
+}
+
+test "a change by a motion that hasn't been moved is refused" with scenarios {
+  acta = """
+    [meeting: 2027-01-03] [arrive: Ana Pérez, Benito Ruiz, Celia Montes, Darío Luna]
+    [admit: Rosa Mora, by M9]
+    [motion: M9, ordinary, "Aceptar a Rosa Mora."] [vote: 3 for, 1 against, passed]
+    """
+
+  with_tool(() => {
+    expect run_with_rules(founding_rules, [("acta.txt", acta)])
+      == refusal("acta.txt:2: there is no motion M9")
+  })
+}
+
 test "a refused file gives its place, and no register" with scenarios {
   with_tool(() => {
     expect run_command("rules.txt febrero.txt") == refusal("febrero.txt:5: there is no motion M2")

@@ -23,7 +23,7 @@ pub type Event =
   | vote(Vote)
   | withdraw
   | resume(Text)
-  | revise(Revision)
+  | revise(Revision, by_label: Text?)
 
 pub data Mark { place: Place, event: Event }
 
@@ -37,8 +37,8 @@ table Keyword | form: Str {
   vote        | "[vote: 7 for, 3 against, 1 abstaining, passed], or failed"
   withdraw    | "[withdraw]"
   resume      | "[resume: LABEL]"
-  admit       | "[admit: NAME, NAME]"
-  remove      | "[remove: NAME, NAME]"
+  admit       | "[admit: NAME, NAME] or [admit: NAME, NAME, by LABEL]"
+  remove      | "[remove: NAME, NAME] or [remove: NAME, NAME, by LABEL]"
 }
 
 // Reads one file of minutes. It has to begin a meeting, so that nobody is counted as present
@@ -84,8 +84,10 @@ fn parse_details(keyword: Keyword, details: Str) -> Event? {
     :vote => :vote(try parse_vote(details))
     :withdraw => if details.is_empty() { :withdraw } else { none }
     :resume => if try items(details) is [label] { :resume(label) } else { none }
-    :admit => :revise(:admit(try items(details)))
-    :remove => :revise(:remove(try items(details)))
+    :admit | :remove => {
+      (names, label) = try parse_names_and_label(details)
+      :revise(if keyword is :admit { :admit(names) } else { :remove(names) }, label)
+    }
   }
 }
 
@@ -93,6 +95,22 @@ fn parse_details(keyword: Keyword, details: Str) -> Event? {
 fn items(details: Str) -> List<Text>? {
   parts = details.split(',').map(part => copy part.trim())
   if parts.any(part => part.is_empty()) { none } else { parts }
+}
+
+// Reads "by LABEL".
+fn parse_label(item: Str) -> Text? {
+  (word, label) = item.cut(' ')
+  if word.equals_no_case_ascii("by") { try label } else { none }
+}
+
+fn parse_names_and_label(details: Str) -> (List<Text>, Text?)? {
+  var names = try items(details)
+  label = parse_label(try names.last())
+  if label is not none { _ = names.pop() }
+
+  // If a misplaced "by M1" were taken for a name, the roll would change with no vote.
+  has_stray_label = names.any(name => name.words().any(word => word.equals_no_case_ascii("by")))
+  if names.is_empty() or has_stray_label { none } else { (names, label) }
 }
 
 fn parse_meeting(details: Str) -> Event? {

@@ -16,6 +16,11 @@ test "meetings, attendance and procedure" {
   expect event("resume: 2027/4") == :resume("2027/4")
 }
 
+test "a change to the roll may name a motion" {
+  expect event("admit: Abby, Byron Paz") == :revise(:admit(["Abby", "Byron Paz"]), none)
+  expect event("Remove: Ana,\n By  Acuerdo 5") == :revise(:remove(["Ana"]), "Acuerdo 5")
+}
+
 test "a motion keeps the commas and colons in its wording" {
   expect event("motion: M1, uso común, “Cercar: hoy, no mañana.”") == :motion(Proposal {
     label: "M1",
@@ -67,6 +72,12 @@ test "a mark that isn't in its form is refused" {
     "admit",
     "admit: Ana,",
     "remove:",
+    "admit: by M1",
+    "remove: by M1",
+    "admit: Ana, by",
+    "admit: by M1, Ana",
+    "admit: Ana, by M1, by M2",
+    "remove: Ana, Beto by M1",
     "vote: 7 for, 3 against",
     "vote: 7 for, passed",
     "vote: 3 against, 7 for, passed",

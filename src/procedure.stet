@@ -26,7 +26,7 @@ spec fn Assembly.is_in_order(self, event: Event) -> Bool {
   is_floor_free = every business in @motions { business.status is not :pending }
   match event {
     :meeting(date, _) => not (@meeting is some(last) and date < last.date)
-    :arrive(_) | :leave(_) | :revise(_) => true
+    :arrive(_) | :leave(_) | :revise(_, _) => true
     :motion(proposal) => is_floor_free
       and @rules.has(NameKey(proposal.kind))
       and every business in @motions { not is_labeled(business, proposal.label) }
@@ -90,7 +90,7 @@ spec fn takes_effect(event: Event, outcome: Outcome?, was: Business, now: Busine
         else => now.status is :void
       }
     }
-    :arrive(_) | :leave(_) | :motion(_) | :resume(_) | :revise(_) => identical(was, now)
+    :arrive(_) | :leave(_) | :motion(_) | :resume(_) | :revise(_, _) => identical(was, now)
   }
 }
 
@@ -120,7 +120,7 @@ pub spec fn is_about(flag: Flag, label: Str) -> Bool {
     :attendance(_, _) => false
     :count(subject, _, _) => subject.label == label
     :wording(subject, _) => subject.label == label
-    :undecided(undecided) => undecided == label
+    :undecided(named) | :not_adopted(named) => named == label
   }
 }
 

@@ -52,7 +52,7 @@ fn motion_of(concern: Concern) -> Text? {
   match concern {
     :attendance(_, _) => none
     :count(subject, _, _) | :wording(subject, _) => subject.label
-    :undecided(label) => label
+    :undecided(label) | :not_adopted(label) => label
   }
 }
 
@@ -163,9 +163,10 @@ fn describe_count(poll: Poll) -> Text {
 }
 
 fn describe_effect(change: Change) -> Text {
+  motion = if change.by_label is some(label) { " by {label}" } else { "" }
   match change.effect {
-    :admitted(name, members) => "{name} admitted; {members} on the roll"
-    :removed(name, members) => "{name} removed; {members} on the roll"
+    :admitted(name, members) => "{name} admitted{motion}; {members} on the roll"
+    :removed(name, members) => "{name} removed{motion}; {members} on the roll"
   }
 }
 
@@ -207,5 +208,6 @@ fn describe_concern(concern: Concern) -> Text {
       "{describe_subject(subject)}: the words that it names aren't in the wording beneath it"
     :wording(subject, :ambiguous) => "{describe_subject(subject)}: the words that it names are in more than one place, so quote more of them"
     :undecided(label) => "{label}: never decided, so check for a missing vote"
+    :not_adopted(label) => "{label}: not adopted, so this change isn't made"
   }
 }

@@ -135,3 +135,11 @@ test "the changes and the roll come before the flags" {
 test "a mark that changed nothing is no change" {
   expect not register_of("{opening}[admit: Ana Pérez]").contains("CHANGES")
 }
+
+test "a slip in a change puts no motion in doubt" {
+  text = register_of(
+    "{opening} [motion: M1, ordinary, «Sí.»] {carried} [admit: Ana Pérez, by M1] [remove: M1, by M1]"
+  )
+
+  expect text.contains("M1 is removed, but") and not text.contains("IN DOUBT")
+}
