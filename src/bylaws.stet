@@ -1,6 +1,6 @@
 // Reads the rules file, which has the roll and a rule for each kind of question.
 import unicode
-import ./majority { Base, Count, Rule, Share }
+import ./majority { Base, Count, Rule, RuleSetting, Share }
 import ./place { Place }
 import ./roll { NameKey, Roll }
 
@@ -68,13 +68,32 @@ fn new_name(people: Roll, name: Str, place: Place) -> Text {
 fn Draft.set(edit self, setting: Str, value: Str, place: Place) {
   if not @settings_seen.add(setting) { fail place.mistake("{@kind} already has its {setting}") }
 
+  // Only a mark has a casting vote to take away.
+  if setting == "tie" and value != "casting vote" {
+    fail place.mistake(`expected "tie: casting vote"`)
+  }
+
+  match parse_setting(setting, value, place) {
+    :quorum(share) => @quorum = share
+    :second_call_quorum(share) => @second_call_quorum = share
+    :majority(share, base) => @majority = (share, base)
+    :tie(has_casting_vote) => @has_casting_vote = has_casting_vote
+  }
+}
+
+// The setting and its value are both in lower case.
+pub fn parse_setting(setting: Str, value: Str, place: Place) -> RuleSetting {
   match setting {
-    "quorum" => @quorum = parse_quorum(value, place)
-    "second call quorum" => @second_call_quorum = parse_quorum(value, place)
-    "majority" => @majority = parse_majority(value, place)
-    "tie" => {
-      if value != "casting vote" { fail place.mistake(`expected "tie: casting vote"`) }
-      @has_casting_vote = true
+    "quorum" => :quorum(parse_quorum(value, place))
+    "second call quorum" => :second_call_quorum(parse_quorum(value, place))
+    "majority" => {
+      (share, base) = parse_majority(value, place)
+      :majority(share, base)
+    }
+    "tie" => match value {
+      "casting vote" => :tie(true)
+      "none" => :tie(false)
+      else => fail place.mistake(`expected "tie: casting vote" or "tie: none"`)
     }
     else => fail place.mistake("there is no setting called \"{setting}\"")
   }
@@ -86,7 +105,7 @@ fn Draft.finish(self) -> Rule {
   (share, base) = @majority else fail @place.mistake("{@kind} has no majority")
   Rule {
     quorum,
-    second_call_quorum: @second_call_quorum else quorum,
+    second_call_quorum: @second_call_quorum,
     majority: share,
     base,
     has_casting_vote: @has_casting_vote,

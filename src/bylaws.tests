@@ -36,7 +36,7 @@ test "the roll and the rules are read" {
   over_half = Share { is_strict: true, numerator: 1, denominator: 2 }
   expect bylaws.rules.get(NameKey("amendment")) == Rule {
     quorum: over_half,
-    second_call_quorum: over_half,
+    second_call_quorum: none,
     majority: over_half,
     base: :votes_cast,
     has_casting_vote: false,
@@ -58,7 +58,7 @@ test "no part of a rule is guessed" {
   expect refusal("{start}majority: at least 1/1 of ballots") == "2: land has no quorum"
   expect refusal("{start}quorum: none\nquorum: none") == "4: land already has its quorum"
   expect refusal("{start}quorom: none") == `3: there is no setting called "quorom"`
-  expect refusal("{start}tie: passes") == `3: expected "tie: casting vote"`
+  expect refusal("{start}tie: {each("passes", "none")}") == `3: expected "tie: casting vote"`
   expect refusal("{start}majority: more than 1/2").starts_with("3: a majority has to end with")
   expect refusal("{ejido}\nkind: Amendment") == "15: there is already a rule for Amendment"
   expect refusal("{ejido}\nkind:") == "15: the kind has no name"

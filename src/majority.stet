@@ -19,12 +19,19 @@ pub type Call = first | second
 
 // What the assembly asks of one kind of question.
 pub data Rule {
-  quorum: Share,  // of all members
-  second_call_quorum: Share,
+  quorum: Share,               // of all members
+  second_call_quorum: Share?,  // If none was given, a second call follows `quorum`.
   majority: Share,
   base: Base,
   has_casting_vote: Bool,
 }
+
+// One setting of a rule, with its value.
+pub type RuleSetting =
+  | quorum(Share)
+  | second_call_quorum(Share)
+  | majority(Share, Base)
+  | tie(has_casting_vote: Bool)
 
 pub data Room { members: Size, present: Size, call: Call }
 
@@ -47,7 +54,7 @@ pub spec fn reaches(part: Int, share: Share, whole: Int) -> Bool {
 pub spec fn is_quorate(rule: Rule, room: Room) -> Bool {
   match room.call {
     :first => reaches(room.present, rule.quorum, room.members)
-    :second => reaches(room.present, rule.second_call_quorum, room.members)
+    :second => reaches(room.present, rule.second_call_quorum else rule.quorum, room.members)
   }
 }
 
@@ -101,10 +108,22 @@ pub fn Share.fewest_of(self, whole: Whole) -> Int {
 
 pub fn Tally.ballots(self) -> i128 { i128(@in_favor) + @against + @abstaining }
 
+pub fn Rule.set(edit self, setting: RuleSetting) {
+  match setting {
+    :quorum(share) => @quorum = share
+    :second_call_quorum(share) => @second_call_quorum = share
+    :majority(share, base) => {
+      @majority = share
+      @base = base
+    }
+    :tie(has_casting_vote) => @has_casting_vote = has_casting_vote
+  }
+}
+
 pub fn Rule.members_needed(self, room: Room) -> Int {
   share = match room.call {
     :first => @quorum
-    :second => @second_call_quorum
+    :second => @second_call_quorum else @quorum
   }
 
   share.fewest_of(room.members)

@@ -52,6 +52,17 @@ test "the quorum depends on the call" {
   expect simple.outcome(Room { ..room, present: 7, call: :second }, tally(7, 0)) == :passed
 }
 
+test "a second call follows a changed quorum, until it has one of its own" {
+  second = Room { ..room, call: :second }
+  var rule = Rule { ..simple, second_call_quorum: none }
+  expect rule.members_needed(second) == 8
+  rule.set(:quorum(two_thirds))
+  expect rule.members_needed(second) == 10
+  rule.set(:second_call_quorum(two_thirds))
+  rule.set(:quorum(anyone))
+  expect rule.members_needed(second) == 10 and rule.members_needed(room) == 0
+}
+
 test "a casting vote counts only in a tie, and only if the rule gives one" {
   rule = Rule { ..simple, has_casting_vote: true }
   expect rule.outcome(room, Tally { ..tally(6, 6), casting: :in_favor }) == :passed
