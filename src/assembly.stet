@@ -27,7 +27,10 @@ pub type Concern =
 pub data Flag { place: Place, concern: Concern }
 
 // `members` is the size of the roll just afterwards.
-pub type Effect = admitted(name: Text, members: Size) | removed(name: Text, members: Size)
+pub type Effect =
+  | admitted(name: Text, members: Size)
+  | removed(name: Text, members: Size)
+  | rule_changed(kind: Text, setting: Text)
 
 // A change to the roll or the rules that was made.
 pub data Change { stamp: Stamp, by_label: Text?, effect: Effect }
@@ -358,6 +361,9 @@ fn Assembly.vote(edit self, vote: Vote, place: Place) {
 }
 
 fn Assembly.revise(edit self, revision: Revision, by_label: Text?, place: Place) {
+  // An unknown kind is refused even if the change wouldn't be made.
+  if revision is :rule(kind, _, _) { _ = @rule_for(kind, place) }
+
   var as_moved: Text? = none
   if by_label is some(label) {
     business = @motions[@position_of(label, place)]
@@ -372,6 +378,10 @@ fn Assembly.revise(edit self, revision: Revision, by_label: Text?, place: Place)
   match revision {
     :admit(names) => @admit(names, as_moved, stamp)
     :remove(names) => @remove(names, as_moved, stamp)
+    :rule(kind, setting, as_marked) => {
+      @rules[NameKey(kind)].set(setting)
+      @changes.push(Change { stamp, by_label: as_moved, effect: :rule_changed(kind, as_marked) })
+    }
   }
 }
 

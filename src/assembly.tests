@@ -143,10 +143,21 @@ test "a change by a motion that isn't adopted gets one flag, and does nothing el
     "[vote: 6 for, 0 against, passed]",
   )
 
-  change = each("admit: Ana, Zoe, Lic. Soto", "remove: Zoe, Ana, Beto, Chela, Darío, Eva")
+  change = each(
+    "admit: Ana, Zoe, Lic. Soto",
+    "remove: Zoe, Ana, Beto, Chela, Darío, Eva",
+    "rule: land, quorum: none",
+  )
   minutes = "{so_far} [{change}, by m1]"
   expect summary(minutes) == "{summary(so_far)} | M1 not_adopted"
   expect Assembly { ..after(minutes), flags: after(so_far).flags } == after(so_far)
+}
+
+test "a pending amendment is voted under the rule that stands at its vote" {
+  vote = "[vote: 2 for, 1 against, passed]"
+  pending = fee + vote + `[motion: M2, land, "Cercar."] [amend: add "Hoy."]`
+  expect summary(pending + "[rule: Amendment, majority: more than 1/2 of ballots, by M1]" + vote)
+    == "adopted Pagar $500. | pending Cercar. Hoy."
 }
 
 test "marks that can't be followed are refused" {
@@ -157,6 +168,8 @@ test "marks that can't be followed are refused" {
     ("[withdraw]", "there is no pending question to withdraw"),
     ("[remove: Ana, Beto, Zoe, Chela, Darío, EVA]", "the last member can't be removed"),
     ("[remove: Ana, by M9]", "there is no motion M9"),
+    ("[rule: land, tie: none, by M9]", "there is no motion M9"),
+    ("{fee}[rule: water, tie: none, by M1]", `the rules have no "kind: water"`),
     ("[resume: M9]", "there is no motion M9"),
     ("[meeting: 2027-01-09]", "this meeting is earlier than the one before it, on 2027-01-10"),
     (`[motion: M1, water, "Regar."]`, `the rules have no "kind: water"`),

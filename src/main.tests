@@ -708,6 +708,67 @@ test "a change by a motion that hasn't been moved is refused" with scenarios {
   })
 }
 
+test "a postponed motion returns under the rules as they were changed" with scenarios {
+  enero = """
+    [meeting: 2027-01-03] [arrive: Ana Pérez, Benito Ruiz, Celia Montes, Darío Luna]
+    [motion: M1, land, "Rentar La Loma."] [postpone] [vote: 4 for, 0 against, passed]
+    [motion: M2, ordinary, "Reformar el reglamento."] [vote: 2 for, 2 against, casting vote for, passed]
+    [rule: land, majority: at least 3/4 of all members, by M2]
+    [rule: land, quorum: at least 1/2, by M2]
+    [rule: ordinary, tie: none, by M2]
+    """
+
+  febrero = """
+    [meeting: 2027-02-07, second call] [arrive: Ana Pérez, Benito Ruiz]
+    [resume: M1] [vote: 2 for, 0 against, failed]
+    [arrive: Celia Montes, Darío Luna]
+    [motion: M3, ordinary, "Comprar una bomba."] [vote: 2 for, 2 against, casting vote for, passed]
+    """
+
+  stdout = """
+    REGISTER OF DECISIONS
+
+    M1 (land): REJECTED on 2027-02-07
+      Wording:  “Rentar La Loma.”
+      2027-01-03 enero.txt:2: moved
+      2027-01-03 enero.txt:2: the postponement passed
+          4 for, 0 against, 0 abstaining; 4 of 4 present; needed 3 (more than 1/2 of votes cast)
+      2027-02-07 febrero.txt:2: resumed
+      2027-02-07 febrero.txt:2: the motion failed
+          2 for, 0 against, 0 abstaining; 2 of 4 present; needed 3 (at least 3/4 of all members)
+
+    M2 (ordinary): ADOPTED on 2027-01-03
+      Wording:  “Reformar el reglamento.”
+      2027-01-03 enero.txt:3: moved
+      2027-01-03 enero.txt:3: the motion passed
+          2 for, 2 against, 0 abstaining, casting vote for; 4 of 4 present; needed 3 (more than 1/2 of votes cast)
+
+    M3 (ordinary): REJECTED on 2027-02-07, IN DOUBT (see the flags)
+      Wording:  “Comprar una bomba.”
+      2027-02-07 febrero.txt:4: moved
+      2027-02-07 febrero.txt:4: the motion failed, but was recorded as passed
+          2 for, 2 against, 0 abstaining, casting vote for; 4 of 4 present; needed 3 (more than 1/2 of votes cast)
+
+    CHANGES
+
+    2027-01-03 enero.txt:4: land changed by M2; majority: at least 3/4 of all members
+    2027-01-03 enero.txt:5: land changed by M2; quorum: at least 1/2
+    2027-01-03 enero.txt:6: ordinary changed by M2; tie: none
+    Roll now: Ana Pérez, Benito Ruiz, Celia Montes, Darío Luna
+
+    FLAGS
+
+    febrero.txt:4: M3: the casting vote is ignored, since the rule doesn't give one
+    febrero.txt:4: M3: recorded as passed, but it failed: 2 for, 2 against, 0 abstaining, casting vote for; 4 of 4 present; needed 3 (more than 1/2 of votes cast)
+
+    """
+
+  with_tool(() => {
+    expect run_with_rules(founding_rules, [("enero.txt", enero), ("febrero.txt", febrero)])
+      == CommandResult { exit_code: 1, stdout }
+  })
+}
+
 test "a refused file gives its place, and no register" with scenarios {
   with_tool(() => {
     expect run_command("rules.txt febrero.txt") == refusal("febrero.txt:5: there is no motion M2")

@@ -2,7 +2,8 @@
 import time { Date }
 import unicode
 import ./amendment { Amendment, Change }
-import ./majority { Call, Count, Side, Tally }
+import ./bylaws
+import ./majority { Call, Count, RuleSetting, Side, Tally }
 import ./narrative
 import ./place { Place }
 import ./wording { Wording }
@@ -11,7 +12,10 @@ pub data Proposal { label: Text, kind: Text, wording: Wording }
 pub data Vote { tally: Tally, is_recorded_as_passed: Bool }
 
 // A change to the roll or the rules, which holds from its mark on.
-pub type Revision = admit(List<Text>) | remove(List<Text>)
+pub type Revision =
+  | admit(List<Text>)
+  | remove(List<Text>)
+  | rule(kind: Text, RuleSetting, as_marked: Text)
 
 pub type Event =
   | meeting(Date, Call)
@@ -39,6 +43,7 @@ table Keyword | form: Str {
   resume      | "[resume: LABEL]"
   admit       | "[admit: NAME, NAME] or [admit: NAME, NAME, by LABEL]"
   remove      | "[remove: NAME, NAME] or [remove: NAME, NAME, by LABEL]"
+  rule        | "[rule: KIND, SETTING: VALUE, by LABEL]"
 }
 
 // Reads one file of minutes. It has to begin a meeting, so that nobody is counted as present
@@ -70,10 +75,10 @@ fn parse_event(raw: Str, place: Place) -> Event {
     fail place.mistake("a mark begins with one of {known}. For plain brackets, write \\[ and \\]")
   }
 
-  parse_details(keyword, details else "") else fail place.mistake("expected {keyword.form}")
+  parse_details(keyword, details else "", place) else fail place.mistake("expected {keyword.form}")
 }
 
-fn parse_details(keyword: Keyword, details: Str) -> Event? {
+fn parse_details(keyword: Keyword, details: Str, place: Place) -> Event? {
   match keyword {
     :meeting => parse_meeting(details)
     :arrive => :arrive(try items(details))
@@ -88,6 +93,7 @@ fn parse_details(keyword: Keyword, details: Str) -> Event? {
       (names, label) = try parse_names_and_label(details)
       :revise(if keyword is :admit { :admit(names) } else { :remove(names) }, label)
     }
+    :rule => parse_rule(details, place)
   }
 }
 
@@ -111,6 +117,14 @@ fn parse_names_and_label(details: Str) -> (List<Text>, Text?)? {
   // If a misplaced "by M1" were taken for a name, the roll would change with no vote.
   has_stray_label = names.any(name => name.words().any(word => word.equals_no_case_ascii("by")))
   if names.is_empty() or has_stray_label { none } else { (names, label) }
+}
+
+fn parse_rule(details: Str, place: Place) -> Event? {
+  [kind, as_marked, last] = try items(details) else return none
+  label = try parse_label(last)
+  lowered = as_marked.lower_ascii()
+  (name, some(value)) = lowered.cut(':') else return none
+  :revise(:rule(kind, bylaws.parse_setting(name.trim(), value.trim(), place), as_marked), label)
 }
 
 fn parse_meeting(details: Str) -> Event? {

@@ -1,3 +1,5 @@
+import ./majority { Share }
+
 fn event(text: Str) -> Event { parse_event(text, Place { file: "acta", line: 1 }) }
 
 fn refusal(minutes: Str) -> Text {
@@ -19,6 +21,29 @@ test "meetings, attendance and procedure" {
 test "a change to the roll may name a motion" {
   expect event("admit: Abby, Byron Paz") == :revise(:admit(["Abby", "Byron Paz"]), none)
   expect event("Remove: Ana,\n By  Acuerdo 5") == :revise(:remove(["Ana"]), "Acuerdo 5")
+}
+
+test "a rule mark takes each setting of the rules file, and keeps how it was written" {
+  half = Share { is_strict: false, numerator: 1, denominator: 2 }
+  (text, setting) = each(
+    ("quorum: none", RuleSetting.quorum(Share { ..half, numerator: 0, denominator: 1 })),
+    ("Second Call Quorum : At least 1/2", RuleSetting.second_call_quorum(half)),
+    ("majority:at least 1/2 of ballots", RuleSetting.majority(half, :ballots)),
+    ("tie: casting vote", RuleSetting.tie(true)),
+    ("tie: None", RuleSetting.tie(false)),
+  )
+
+  expect event("rule: Uso Común, {text}, by M5") == :revise(:rule("Uso Común", setting, text), "M5")
+}
+
+test "a rule mark with a bad setting is refused" {
+  (setting, message) = each(
+    ("member: Ana", `there is no setting called "member"`),
+    ("tie: passes", `expected "tie: casting vote" or "tie: none"`),
+    ("quorum: at least 3/2", "no assembly could reach at least 3/2"),
+  )
+
+  expect refusal("[meeting: 2027-01-10]\n[rule: land, {setting}, by M1]") == "acta:2: {message}"
 }
 
 test "a motion keeps the commas and colons in its wording" {
@@ -72,6 +97,11 @@ test "a mark that isn't in its form is refused" {
     "admit",
     "admit: Ana,",
     "remove:",
+    "rule: land, quorum: none",
+    "rule: land, quorum: none, M1",
+    "rule: land, quorum none, by M1",
+    "rule: quorum: none, by M1",
+    "rule: land, quorum: none, tie: none, by M1",
     "admit: by M1",
     "remove: by M1",
     "admit: Ana, by",

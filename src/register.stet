@@ -167,6 +167,7 @@ fn describe_effect(change: Change) -> Text {
   match change.effect {
     :admitted(name, members) => "{name} admitted{motion}; {members} on the roll"
     :removed(name, members) => "{name} removed{motion}; {members} on the roll"
+    :rule_changed(kind, setting) => "{kind} changed{motion}; {setting}"
   }
 }
 
