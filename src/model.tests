@@ -32,36 +32,58 @@ const rules = """
   majority: more than 1/5 of all members
   """
 
-// Those before the guest are the members, and the one after is a stranger.
+// At first, those before the guest are the members, and the one after is a stranger.
 const guest = 5
 
-// The same rules, with each quorum worked out by hand for five members.
-table Kind     | quorum: Int | second_quorum: Int | has_casting_vote: Bool | majority: Str {
-  ordinary     | 3           | 0                  | true                   | "more than 1/2 of votes cast"
-  land         | 4           | 2                  | false                  | "at least 2/3 of members present"
-  amendment    | 2           | 2                  | true                   | "at least 1/2 of ballots"
-  postponement | 0           | 0                  | false                  | "more than 1/5 of all members"
+type Standing = member | guest | former | stranger
+
+type Kind = ordinary | land | amendment | postponement
+
+// A rule, in the words of the rules file.
+data Terms { quorum: Text, second_quorum: Text?, share: Text, base: Text, tie: Text }
+
+fn first_terms() -> Map<Kind, Terms> {
+  rows: List<(Kind, Str, Str?, Str, Str, Str)> = [
+    (:ordinary, "more than 1/2", "none", "more than 1/2", "votes cast", "casting vote"),
+    (:land, "at least 3/4", "at least 2/5", "at least 2/3", "members present", "none"),
+    (:amendment, "at least 2/5", none, "at least 1/2", "ballots", "casting vote"),
+    (:postponement, "none", none, "more than 1/5", "all members", "none"),
+  ]
+
+  Map.of(
+    rows,
+    ((kind, quorum, second_quorum, share, base, tie)) => (
+      kind,
+      Terms { quorum, second_quorum, share, base, tie },
+    ),
+  )
+}
+
+const shares: List<Text> = [
+  "more than 1/5", "at least 2/5", "at least 1/2", "more than 1/2", "at least 2/3", "at least 3/4",
+]
+
+// Counts up to the fewest people who are enough.
+fn fewest(share: Str, whole: Int) -> Int {
+  var part = 0
+  loop {
+    is_enough = match share {
+      "none" => true
+      "more than 1/5" => 5 * part > whole
+      "at least 2/5" => 5 * part >= 2 * whole
+      "at least 1/2" => 2 * part >= whole
+      "more than 1/2" => 2 * part > whole
+      "at least 2/3" => 3 * part >= 2 * whole
+      "at least 3/4" => 4 * part >= 3 * whole
+      else => panic("the model has no such share")
+    }
+
+    if is_enough { return part }
+    part += 1
+  }
 }
 
 data Ballots { yes: Int, no: Int, blank: Int, casting: Text? }
-
-// Counts up to the fewest votes in favor that would be enough. Any casting vote is one of those
-// that are `on_both_sides`.
-fn Kind.needed(self, ballots: Ballots, on_both_sides: Int, here: Int) -> Int {
-  var votes = 1
-  loop {
-    is_enough = match self {
-      :ordinary => 2 * votes > on_both_sides
-      :land => 3 * votes >= 2 * here
-      :amendment =>
-        2 * votes >= on_both_sides and 2 * votes >= ballots.yes + ballots.no + ballots.blank
-      :postponement => votes >= 2
-    }
-
-    if is_enough { return votes }
-    votes += 1
-  }
-}
 
 // A question's own letters, and for an amendment, what it does and the letters that it names.
 data Layer { verb: Text, own: Text, named: Text = "", number: Int = 0 }
@@ -82,9 +104,14 @@ data Model {
   minutes: List<Text> = ["[meeting: 2027-01-10] [arrive: p0, p1, p2, p3, p4]"],
   year: Int = 2027,
   is_second_call: Bool = false,
+  terms: Map<Kind, Terms> = first_terms(),
+  standings: List<Standing> = [:member, :member, :member, :member, :member, :guest, :stranger],
+  roll: List<(Int, Text)> = [(0, "p0"), (1, "p1"), (2, "p2"), (3, "p3"), (4, "p4")],
   present: List<Int> = [0, 1, 2, 3, 4],
+  is_guest_here: Bool = false,
   has_stranger_left: Bool = false,
   items: List<Item> = [],
+  changes: List<Text> = [],
   flags: List<Text> = [],
 }
 
@@ -200,28 +227,133 @@ fn Model.record(edit self, at: Size, step: Str) {
   @items[at].history.push(entry)
 }
 
+// Draws a few people, who may repeat, each with their name as the mark spells it.
+fn draw_people() -> List<(Int, Text)> {
+  letter = pick(["p", "P"])
+  List
+    .filled_by(1 + Sim.below(3), _ => Sim.below(guest + 2))
+    .map(person => (person, "{letter}{person}"))
+}
+
+fn listed(people: [(Int, Text)]) -> Text { people.map(person => person.1).join(", ") }
+
 fn Model.come_or_go(edit self) {
   verb = pick(["arrive", "leave"])
-  people = List.filled_by(1 + Sim.below(3), _ => Sim.below(guest + 2))
-  letter = pick(["p", "P"])
-  @minutes.push("[{verb}: {people.map(person => "{letter}{person}").join(", ")}]")
-  for person in people {
-    name = "{letter}{person}"
-    if person == guest { continue }
-    if person > guest {
-      @flag("{name} is neither a member nor a guest, and isn't counted")
-      if verb == "leave" { @has_stranger_left = true }
-    } else if verb == "arrive" {
-      if @present.has(person) {
+  people = draw_people()
+  @minutes.push("[{verb}: {listed(people)}]")
+  for (person, name) in people {
+    match (@standings[person], verb) {
+      (:guest, _) => @is_guest_here = verb == "arrive"
+      (:stranger, _) => {
+        @flag("{name} is neither a member nor a guest, and isn't counted")
+        if verb == "leave" { @has_stranger_left = true }
+      }
+      (:former, "arrive") => @flag("{name} is no longer a member, and isn't counted")
+      (:former, _) => {}
+      (:member, "arrive") => if @present.has(person) {
         @flag("{name} arrives, but was already present")
       } else {
         @present.push(person)
       }
-    } else {
-      if not @present.has(person) { @flag("{name} leaves, but wasn't present") }
-      @present.retain(other => other != person)
+      (:member, _) => {
+        if not @present.has(person) { @flag("{name} leaves, but wasn't present") }
+        @present.retain(other => other != person)
+      }
     }
   }
+}
+
+// Writes a change's mark, and says whether the change is to be made.
+fn Model.propose(edit self, change: Str, motion: Size?) -> Bool {
+  ending = if motion is some(at) { ", by {pick(["M", "m"])}{at}" } else { "" }
+  @minutes.push("[{change}{ending}]")
+  at = motion else return true
+  if @items[at].status == "adopted" { return true }
+  @flag("M{at}: not adopted, so this change isn't made")
+  @items[at].is_in_doubt = true
+  false
+}
+
+fn Model.record_change(edit self, what: Str, motion: Size?, rest: Str) {
+  cause = if motion is some(at) { " by M{at}" } else { "" }
+  @changes.push("{@year}-01-10 acta:{@minutes.size}: {what}{cause}; {rest}")
+}
+
+fn Model.admit(edit self, motion: Size?) {
+  people = draw_people()
+  if not @propose("admit: {listed(people)}", motion) { return }
+  for (person, name) in people {
+    if @standings[person] is :member {
+      @flag("{name} is admitted, but was already a member")
+      continue
+    }
+
+    if @standings[person] is :guest and @is_guest_here { @present.push(person) }
+    @standings[person] = :member
+    @roll.push((person, name))
+    @record_change("{name} admitted", motion, "{@roll.size} on the roll")
+  }
+}
+
+fn Model.remove(edit self, motion: Size?) {
+  people = draw_people()
+
+  // Removing the last member would be refused, and refusals have their own tests.
+  if @roll.all(member => people.any(named => named.0 == member.0)) { return @admit(motion) }
+  if not @propose("remove: {listed(people)}", motion) { return }
+  for (person, name) in people {
+    if @standings[person] is not :member {
+      @flag("{name} is removed, but wasn't a member")
+      continue
+    }
+
+    @standings[person] = :former
+    @roll.retain(member => member.0 != person)
+    @present.retain(other => other != person)
+    @record_change("{name} removed", motion, "{@roll.size} on the roll")
+  }
+}
+
+fn Model.change_rule(edit self, motion: Size) {
+  (kind, share) = (sim.one_of(Kind.all), sim.one_of(shares))
+  quorum = pick(["none", share, share])
+  var terms = @terms[kind], setting = ""
+  match Sim.below(4) {
+    0 => {
+      terms.quorum = quorum
+      setting = "quorum: {quorum}"
+    }
+    1 => {
+      terms.second_quorum = quorum
+      setting = "second call quorum: {quorum}"
+    }
+    2 => {
+      terms.share = share
+      terms.base = pick(["votes cast", "ballots", "members present", "all members"])
+      setting = "majority: {share} of {terms.base}"
+    }
+    else => {
+      terms.tie = pick(["casting vote", "none"])
+      setting = "tie: {terms.tie}"
+    }
+  }
+
+  name = pick([kind.name, kind.name.upper_ascii()])
+  if not @propose("rule: {name}, {setting}", motion) { return }
+  @terms[kind] = terms
+  @record_change("{name} changed", motion, setting)
+}
+
+// Mostly names an adopted motion, if it names any, since few random ones would be.
+fn Model.revise(edit self) {
+  var motion: Size? = none
+  if not @items.is_empty() and Sim.below(4) > 0 {
+    adopted = @items.find_last_where(item => item.status == "adopted")
+    motion = if adopted is not none and Sim.below(3) > 0 { adopted } else { Sim.below(@items.size) }
+  }
+
+  if motion is some(at) and Sim.below(2) == 0 { return @change_rule(at) }
+  if Sim.below(3) == 0 { @remove(motion) } else { @admit(motion) }
 }
 
 // The next meeting is on the same date or a year later, and some of the members come.
@@ -229,10 +361,12 @@ fn Model.meet_again(edit self) {
   years_later = Sim.below(2)
   @is_second_call = Sim.below(2) == 0
   @has_stranger_left = false
-  @present = List.filled_by(5 - Sim.below(5), person => person)
+  @present = @roll.first_items(@roll.size - Sim.below(@roll.size)).map(member => member.0)
+  @is_guest_here = @standings[guest] is :guest and Sim.below(4) > 0
   call = if @is_second_call { ", second call" } else { "" }
   names = @present.map(person => "p{person}").join(", ")
-  @minutes.push("[meeting: {@year + years_later}-01-10{call}] [arrive: {names}, p{guest}]")
+  visitor = if @is_guest_here { ", p{guest}" } else { "" }
+  @minutes.push("[meeting: {@year + years_later}-01-10{call}] [arrive: {names}{visitor}]")
   if @floor() is some(at) {
     @record(at, "still pending when the next meeting opened")
     @items[at].status = "unfinished"
@@ -296,9 +430,10 @@ fn Ballots.as_marked(self) -> Text {
 
 // Flags what is wrong with a count. Returns its outcome and its details, in the register's words.
 fn Model.count(edit self, at: Size, ballots: Ballots) -> (Text, Text) {
-  kind = @items[at].voting_kind()
+  terms = copy @terms[@items[at].voting_kind()]
   (here, cast) = (@present.size, ballots.yes + ballots.no + ballots.blank)
-  quorum = if @is_second_call { kind.second_quorum } else { kind.quorum }
+  quorum_share = if @is_second_call { terms.second_quorum else terms.quorum } else { terms.quorum }
+  quorum = fewest(quorum_share, @roll.size)
   if cast > here {
     @doubt(at, "more ballots ({cast}) than members present ({here})")
   }
@@ -309,7 +444,7 @@ fn Model.count(edit self, at: Size, ballots: Ballots) -> (Text, Text) {
 
   var support = ballots.yes, on_both_sides = ballots.yes + ballots.no
   if ballots.casting is some(side) {
-    if not kind.has_casting_vote {
+    if terms.tie == "none" {
       @doubt(at, "the casting vote is ignored, since the rule doesn't give one")
     } else if ballots.yes != ballots.no or ballots.yes == 0 {
       @doubt(at, "the casting vote is ignored, since there was no tie to break")
@@ -319,12 +454,20 @@ fn Model.count(edit self, at: Size, ballots: Ballots) -> (Text, Text) {
     }
   }
 
-  details = "{ballots.as_marked()}; {here} of 5 present"
+  details = "{ballots.as_marked()}; {here} of {@roll.size} present"
   if cast > here or here < quorum { return ("had a void vote", details) }
-  needed = kind.needed(ballots, on_both_sides, here)
+  whole = match terms.base {
+    "votes cast" => on_both_sides
+    "ballots" => cast
+    "members present" => here
+    else => @roll.size
+  }
+
+  // Any casting vote is one of those that are `on_both_sides`.
+  needed = max(1, max(fewest(terms.share, whole), fewest(terms.share, on_both_sides)))
   (
     if support >= needed { "passed" } else { "failed" },
-    "{details}; needed {needed} ({kind.majority})",
+    "{details}; needed {needed} ({terms.share} of {terms.base})",
   )
 }
 
@@ -403,6 +546,11 @@ fn Model.register(self) -> Text {
     lines.push("")
   }
 
+  if not @changes.is_empty() {
+    lines.append(["CHANGES", ""])
+    lines.append(@changes + ["Roll now: {listed(@roll)}", ""])
+  }
+
   if flags.is_empty() { lines.push("No flags.") } else { lines.append(["FLAGS", ""]) }
   (lines + flags).join("\n") + "\n"
 }
@@ -414,10 +562,10 @@ fn Model.trace(self) -> Text {
   "{@present.size} present; pending: {question}M{at} {quoted(item.layers[0].own)}"
 }
 
-test "the trace and the register agree with a plain model" (steps: u8) {
+fn compare_with_model(steps: u8, has_changes: Bool) {
   var model = Model {}, expected_trace: List<Text> = [model.trace()]
   for _ in 0..steps {
-    model.step()
+    if has_changes and Sim.below(5) == 0 { model.revise() } else { model.step() }
     expected_trace.push(model.trace())
   }
 
@@ -431,6 +579,14 @@ test "the trace and the register agree with a plain model" (steps: u8) {
 
   expect floors == expected_trace
   expect register.write(assembly) == model.register()
+}
+
+test "the trace and the register agree with a plain model" (steps: u8) {
+  compare_with_model(steps, has_changes: false)
+}
+
+test "they agree with it as the roll and the rules change" (steps: u8) {
+  compare_with_model(steps, has_changes: true)
 }
 
 const example_rules: Str = embed "../example/rules.txt"
