@@ -5,7 +5,8 @@ import time { Date }
 import ./business { Business, Question, Stamp }
 import ./bylaws { Bylaws }
 import ./majority {
-  Call, Outcome, Room, Rule, has_stray_casting_vote, is_overcounted, is_quorate, passes,
+  Call, Outcome, Room, Rule, RuleSetting, has_stray_casting_vote, is_overcounted, is_quorate,
+  passes,
 }
 import ./marks { Event, Mark, Proposal, Revision, Vote }
 import ./motion { applies_last, drops_last, reads_the_same, stacks }
@@ -101,17 +102,21 @@ pub fn Assembly.follow(edit self, mark: Mark) {
   spec outcome = earlier.outcome_of(mark.event)
   spec has_passed = outcome == :passed
   spec first_new = earlier.flags.size
+  spec made = earlier.revision_made(mark.event)
 
   // A mark is accepted just when it's in order, and one that's refused changes nothing.
   claim succeeds == earlier.is_in_order(mark.event)
   claim if fails { identical(self, earlier) }
 
-  // Every meeting opens with an empty room, and then members come and go just as they are marked.
+  // Every meeting opens with an empty room, and then people come and go, and join and leave the
+  // roll, just as they are marked.
   claim if succeeds {
     every person: NameKey {
-      @roll.present.has(person) == earlier.is_present_after(mark.event, person)
+      standing(@roll, person) == earlier.standing_after(mark.event, person)
     }
   }
+
+  claim earlier.roll.members.is_empty() or not @roll.members.is_empty()
 
   // From when an unknown name leaves until the next meeting, every vote puts its motion in doubt.
   claim if succeeds { @roll.is_uncertain == earlier.is_uncertain_after(mark.event) }
@@ -121,15 +126,51 @@ pub fn Assembly.follow(edit self, mark: Mark) {
       and is_about(@flags[first_new], earlier.motions[at].proposal.label)
   }
 
-  // Nothing else that a vote is tested against changes, except that each meeting has its own call.
-  claim identical(@rules, earlier.rules)
-    and identical(@roll.members, earlier.roll.members)
-    and identical(@roll.guests, earlier.roll.guests)
+  // A rule mark changes one setting of one kind. Nothing else that a vote is tested against
+  // changes, except that each meeting has its own call.
+  claim if succeeds and made is some(:rule(kind, setting, _)) {
+    changes_one_setting(NameKey(kind), setting, earlier.rules, @rules)
+  } else {
+    identical(@rules, earlier.rules)
+  }
+
+  claim if made is not some(:admit(_) | :remove(_)) {
+    identical(@roll.members, earlier.roll.members) and identical(@roll.guests, earlier.roll.guests)
+  }
+
   claim if succeeds and mark.event is :meeting(date, call) {
     @meeting == Meeting { date, call }
   } else {
     @meeting == earlier.meeting
   }
+
+  // Nobody gains or loses a vote, and no rule changes, by a motion that the assembly didn't adopt.
+  claim if mark.event is :revise(_, some(label)) {
+    (identical(@roll, earlier.roll) and identical(@rules, earlier.rules))
+      or any business in earlier.motions {
+        is_labeled(business, label) and business.status is :adopted
+      }
+  }
+
+  // There is a change on record for each person and setting that changed, and for nothing else.
+  claim if succeeds {
+    @changes.size - earlier.changes.size == match made {
+      some(:admit(_)) => @roll.members.size - earlier.roll.members.size
+      some(:remove(_)) => earlier.roll.members.size - @roll.members.size
+      some(:rule(_, _, _)) => 1
+      none => 0
+    }
+  }
+
+  // A vote goes on record with the rule and the room of that moment, and no later mark alters it.
+  claim if succeeds and mark.event is :vote(vote) and earlier.floor is some(at) {
+    @motions[at].history.last() is some(entry)
+      and entry.step is :voted(_, poll, _)
+      and earlier.terms() == (poll.rule, poll.room)
+      and poll.tally == vote.tally
+  }
+
+  claim every at, was in earlier.motions { keeps_history(was, @motions[at]) }
 
   // A motion mark adds one motion, which begins with the words that were moved. No other does.
   claim if succeeds and mark.event is :motion(proposal) {
@@ -187,8 +228,18 @@ pub fn Assembly.follow(edit self, mark: Mark) {
       and every new in first_new..@flags.size { is_about(@flags[new], was.proposal.label) }
   }
 
-  // Any other mark is flagged only for a slip in the attendance, which is about no motion.
-  claim if mark.event is not :vote(_) {
+  // A change whose motion isn't adopted gets one flag, which is about that motion.
+  claim if succeeds and mark.event is :revise(_, some(label)) and made is none {
+    @flags.size == first_new + 1
+      and @flags[first_new].concern is :not_adopted(as_moved)
+      and any business in earlier.motions {
+        is_labeled(business, label) and business.proposal.label == as_moved
+      }
+  }
+
+  // Any other mark is flagged only for a slip in its names, which is about no motion.
+  spec is_barred = mark.event is :revise(_, _) and made is none
+  claim if succeeds and mark.event is not :vote(_) and not is_barred {
     (@flags.size > first_new) == earlier.has_slip(mark.event)
       and every new in first_new..@flags.size { @flags[new].concern is :attendance(_, _) }
   }
@@ -236,7 +287,7 @@ fn take_attendance(edit roll: Roll, passage: Passage, names: [Text], place: Plac
   spec before = old roll
   claim identical(roll.members, before.members) and identical(roll.guests, before.guests)
   claim every person: NameKey {
-    roll.present.has(person) == ends_present(before, passage, names, person)
+    standing(roll, person) == after_passage(before, passage, names, person)
   }
 
   claim roll.is_uncertain
@@ -248,7 +299,7 @@ fn take_attendance(edit roll: Roll, passage: Passage, names: [Text], place: Plac
   var flags = List<Flag>()
   for at, name in names {
     invariant every person: NameKey {
-      roll.present.has(person) == ends_present(before, passage, names[..at], person)
+      standing(roll, person) == after_passage(before, passage, names[..at], person)
     }
 
     invariant roll.is_uncertain
@@ -386,7 +437,18 @@ fn Assembly.revise(edit self, revision: Revision, by_label: Text?, place: Place)
 }
 
 fn Assembly.admit(edit self, names: [Text], by_label: Text?, stamp: Stamp) {
-  for name in names {
+  spec before = old @roll
+  spec first_new = old @flags.size
+
+  for at, name in names {
+    invariant every person: NameKey {
+      standing(@roll, person) == after_admission(before, names[..at], person)
+    }
+
+    invariant (@flags.size > first_new) == any done in 0..at { readmits_at(before, names, done) }
+    invariant adds_slips(old @flags, @flags, stamp.place)
+    invariant @changes.size - old @changes.size == @roll.members.size - before.members.size
+
     if @roll.admit(name) is some(slip) {
       @flags.push(Flag { place: stamp.place, concern: :attendance(name, slip) })
     } else {
@@ -396,11 +458,23 @@ fn Assembly.admit(edit self, names: [Text], by_label: Text?, stamp: Stamp) {
 }
 
 fn Assembly.remove(edit self, names: [Text], by_label: Text?, stamp: Stamp) {
+  spec before = old @roll
+  spec first_new = old @flags.size
+
   if not @roll.has_member_besides(names) {
     fail stamp.place.mistake("the last member can't be removed")
   }
 
-  for name in names {
+  for at, name in names {
+    invariant every person: NameKey {
+      standing(@roll, person) == after_removal(before, names[..at], person)
+    }
+
+    invariant (@flags.size > first_new)
+      == any done in 0..at { removes_nobody_at(before, names, done) }
+    invariant adds_slips(old @flags, @flags, stamp.place)
+    invariant @changes.size - old @changes.size == before.members.size - @roll.members.size
+
     if @roll.remove(NameKey(name)) is some(slip) {
       @flags.push(Flag { place: stamp.place, concern: :attendance(name, slip) })
     } else {

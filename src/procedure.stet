@@ -26,7 +26,7 @@ spec fn Assembly.is_in_order(self, event: Event) -> Bool {
   is_floor_free = every business in @motions { business.status is not :pending }
   match event {
     :meeting(date, _) => not (@meeting is some(last) and date < last.date)
-    :arrive(_) | :leave(_) | :revise(_, _) => true
+    :arrive(_) | :leave(_) => true
     :motion(proposal) => is_floor_free
       and @rules.has(NameKey(proposal.kind))
       and every business in @motions { not is_labeled(business, proposal.label) }
@@ -38,7 +38,55 @@ spec fn Assembly.is_in_order(self, event: Event) -> Bool {
     :resume(label) => is_floor_free and any business in @motions {
       is_labeled(business, label) and business.status is :postponed | :unfinished
     }
+    :revise(revision, by_label) => {
+      is_moved = if by_label is some(label) {
+        any business in @motions { is_labeled(business, label) }
+      } else {
+        true
+      }
+
+      is_moved and match revision {
+        :admit(_) => true
+        :remove(names) => @revision_made(event) is none
+          or any person, _ in @roll.members { not is_named(names, person) }
+        :rule(kind, _, _) => @rules.has(NameKey(kind))
+      }
+    }
   }
+}
+
+// Gives the event's change to the roll or the rules, unless it names a motion that isn't adopted.
+spec fn Assembly.revision_made(self, event: Event) -> Revision? {
+  :revise(revision, by_label) = event else return none
+  label = by_label else return revision
+  is_adopted = any business in @motions {
+    is_labeled(business, label) and business.status is :adopted
+  }
+
+  if is_adopted { revision } else { none }
+}
+
+spec fn changes_one_setting(
+  kind: NameKey,
+  setting: RuleSetting,
+  before: Map<NameKey, Rule>,
+  after: Map<NameKey, Rule>,
+) -> Bool {
+  was = before.get(kind) else return false
+  now = match setting {
+    :quorum(quorum) => Rule { ..was, quorum }
+    :second_call_quorum(share) => Rule { ..was, second_call_quorum: share }
+    :majority(share, base) => Rule { ..was, majority: share, base }
+    :tie(has_casting_vote) => Rule { ..was, has_casting_vote }
+  }
+
+  after.get(kind) == now
+    and every other: NameKey { other == kind or after.get(other) == before.get(other) }
+}
+
+spec fn keeps_history(was: Business, now: Business) -> Bool {
+  was.history.size <= now.history.size
+    and every at, entry in was.history { identical(entry, now.history[at]) }
 }
 
 spec fn begins_as(proposal: Proposal, place: Place, business: Business) -> Bool {
@@ -128,28 +176,63 @@ spec fn is_named(names: [Text], person: NameKey) -> Bool {
   any name in names { NameKey(name) == person }
 }
 
-spec fn ends_present(roll: Roll, passage: Passage, names: [Text], person: NameKey) -> Bool {
-  was_present = roll.present.has(person)
-  match passage {
-    :arrival => was_present or (is_named(names, person) and roll.members.has(person))
-    :departure => was_present and not is_named(names, person)
+// Only those who are `present` count toward a quorum or a majority.
+type Standing = present | absent | guest_in_room | guest_away | former_member | stranger
+
+spec fn standing(roll: Roll, person: NameKey) -> Standing {
+  if roll.present.has(person) { return :present }
+  if roll.members.has(person) { return :absent }
+  if roll.guests_in_room.has(person) { return :guest_in_room }
+  if roll.guests.has(person) { return :guest_away }
+  if roll.former_members.has(person) { :former_member } else { :stranger }
+}
+
+spec fn going_out(was: Standing) -> Standing {
+  match was {
+    :present => :absent
+    :guest_in_room => :guest_away
+    else => was
   }
 }
 
-// Says that this person counts as present once the event is over.
-spec fn Assembly.is_present_after(self, event: Event, person: NameKey) -> Bool {
+spec fn after_passage(roll: Roll, passage: Passage, names: [Text], person: NameKey) -> Standing {
+  was = standing(roll, person)
+  if not is_named(names, person) { return was }
+  match (passage, was) {
+    (:departure, _) => going_out(was)
+    (:arrival, :absent) => :present
+    (:arrival, :guest_away) => :guest_in_room
+    else => was
+  }
+}
+
+spec fn after_admission(roll: Roll, names: [Text], person: NameKey) -> Standing {
+  was = standing(roll, person)
+  if not is_named(names, person) { return was }
+  if was is :present | :guest_in_room { :present } else { :absent }
+}
+
+spec fn after_removal(roll: Roll, names: [Text], person: NameKey) -> Standing {
+  was = standing(roll, person)
+  if is_named(names, person) and was is :present | :absent { :former_member } else { was }
+}
+
+// Gives this person's standing once the event is over.
+spec fn Assembly.standing_after(self, event: Event, person: NameKey) -> Standing {
   match event {
-    :meeting(_, _) => false
-    :arrive(names) => ends_present(@roll, :arrival, names, person)
-    :leave(names) => ends_present(@roll, :departure, names, person)
-    else => @roll.present.has(person)
+    :meeting(_, _) => going_out(standing(@roll, person))
+    :arrive(names) => after_passage(@roll, :arrival, names, person)
+    :leave(names) => after_passage(@roll, :departure, names, person)
+    else => match @revision_made(event) {
+      some(:admit(names)) => after_admission(@roll, names, person)
+      some(:remove(names)) => after_removal(@roll, names, person)
+      else => standing(@roll, person)
+    }
   }
 }
 
 spec fn names_a_stranger(roll: Roll, names: [Text]) -> Bool {
-  any name in names {
-    not roll.members.has(NameKey(name)) and not roll.guests.has(NameKey(name))
-  }
+  any name in names { standing(roll, NameKey(name)) is :stranger }
 }
 
 // Says that, once the event is over, an unknown name has left the meeting that is open.
@@ -161,18 +244,41 @@ spec fn Assembly.is_uncertain_after(self, event: Event) -> Bool {
   }
 }
 
-// Says that name `at` is a stranger, or a member who is named twice or has already come or gone.
+// Says that name `at` is a stranger, a former member who arrives, or a member who is named twice or
+// has already come or gone.
 spec fn slips_at(roll: Roll, passage: Passage, names: [Text], at: Size) -> Bool {
   name = names.get(at) else return false
   person = NameKey(name)
+  if roll.former_members.has(person) { return passage is :arrival }
   if not roll.members.has(person) { return not roll.guests.has(person) }
   roll.present.has(person) == (passage is :arrival) or is_named(names[..at], person)
+}
+
+spec fn readmits_at(roll: Roll, names: [Text], at: Size) -> Bool {
+  name = names.get(at) else return false
+  roll.members.has(NameKey(name)) or is_named(names[..at], NameKey(name))
+}
+
+spec fn removes_nobody_at(roll: Roll, names: [Text], at: Size) -> Bool {
+  name = names.get(at) else return false
+  not roll.members.has(NameKey(name)) or is_named(names[..at], NameKey(name))
+}
+
+// Says that the old flags are kept, and that any new ones are slips at this place.
+spec fn adds_slips(before: [Flag], after: [Flag], place: Place) -> Bool {
+  before.size <= after.size
+    and (every at, flag in before { identical(flag, after[at]) })
+    and every new in before.size..after.size {
+      after[new].place == place and after[new].concern is :attendance(_, _)
+    }
 }
 
 spec fn Assembly.has_slip(self, event: Event) -> Bool {
   match event {
     :arrive(names) => any at in 0..names.size { slips_at(@roll, :arrival, names, at) }
     :leave(names) => any at in 0..names.size { slips_at(@roll, :departure, names, at) }
+    :revise(:admit(names), _) => any at in 0..names.size { readmits_at(@roll, names, at) }
+    :revise(:remove(names), _) => any at in 0..names.size { removes_nobody_at(@roll, names, at) }
     else => false
   }
 }

@@ -26,14 +26,18 @@ pub type Roll {
   pub readonly guests: Set<NameKey> = Set(),
   pub readonly former_members: Set<NameKey> = Set(),
   pub readonly present: Set<NameKey> = Set(),
-  // They are present as soon as they are admitted.
-  pub readonly guests_in_room: Set<NameKey> = Set(),
+  pub readonly guests_in_room: Set<NameKey> = Set(),  // who count at once, if they are admitted
   joinings: Int = 0,
 
   // An unknown name has left this meeting. It may have been a member's, who still counts.
   pub readonly is_uncertain: Bool = false,
 }
   claim every name in @present { @members.has(name) }
+  claim every name in @guests_in_room { @guests.has(name) }
+
+  // Nobody is on two of the lists.
+  claim every name in @guests { not @members.has(name) and not @former_members.has(name) }
+  claim every name in @former_members { not @members.has(name) }
 
 pub fn Roll.new() -> Roll { Roll {} }
 
@@ -42,6 +46,10 @@ pub fn Roll.lists(self, name: NameKey) -> Bool {
 }
 
 pub fn Roll.has_member_besides(self, names: [Text]) -> Bool {
+  claim result == any person, _ in @members {
+    every name in names { NameKey(name) != person }
+  }
+
   named = Set.of(names.map(name => NameKey(name)))
   @members.any((person, _) => not named.has(person))
 }
@@ -68,7 +76,11 @@ pub fn Roll.remove(edit self, name: NameKey) -> Slip? {
   none
 }
 
-pub fn Roll.add_guest(edit self, name: NameKey) { _ = @guests.add(name) }
+pub fn Roll.add_guest(edit self, name: NameKey) {
+  require not @lists(name)
+
+  _ = @guests.add(name)
+}
 
 pub fn Roll.empty_the_room(edit self) {
   claim @present.size == 0
