@@ -42,3 +42,29 @@ grep -qF 'Wording:  “nivel 20000”' register
 grep -qF 'Wording:  “w201 w202 ' register
 test "$(grep -c '^minutes:' register)" = 1
 tail -n 1 register | grep -qF 'Long: more ballots (20001) than members present (20000)'
+
+# The whole roll is replaced, one heir at a time, by a motion with a long wording. Then all but one
+# go in a single mark.
+awk 'BEGIN {
+  print "[meeting: 2027-01-10]"
+  for (i = 1; i <= 20000; i++) print "[arrive: Persona " i "]"
+  printf "[motion: Long, ordinary, \""
+  for (i = 1; i <= 50000; i++) print "w" i
+  print "\"] [vote: 20000 for, 0 against, passed]"
+  for (i = 1; i <= 20000; i++) {
+    print "[remove: Persona " i ", by Long] [admit: Heredera " i ", by Long] [arrive: Heredera " i "]"
+    print "[rule: ordinary, quorum: at least " i "/20000, by Long]"
+    print "[motion: M" i ", ordinary, \"Pagar.\"] [vote: 10001 for, 9999 against, passed]"
+  }
+
+  printf "[remove: Heredera 1"
+  for (i = 2; i < 20000; i++) print ", Heredera " i
+  print "]"
+}' > changes
+
+"$PROGRAM" rules changes > register
+test "$(grep -c ': ADOPTED on 2027-01-10$' register)" = 20001
+test "$(grep -c ' admitted by Long; 20000 on the roll$' register)" = 20000
+test "$(grep -c ' ordinary changed by Long; ' register)" = 20000
+test "$(grep -c ' removed[; ]' register)" = 39999
+grep -qx 'Roll now: Heredera 20000' register
