@@ -16,7 +16,7 @@ import ./register
 // Follows the motions, amendments and votes that are marked in an assembly's minutes, and prints a
 // register of its decisions. Exits with 1 if anything is flagged, and with 2 if a file is refused.
 data Options {
-  rules: cli.File,  // the roll, and the rule for each kind of question
+  rules: cli.File,  // the roll and the rule for each kind of question, as they stood at first
   minutes: Files,   // the minutes, oldest first
   trace: Bool,      // first show what is pending after each mark
 }
