@@ -1,9 +1,10 @@
 # Notes
 
 ## Open questions
-- **Should a misplaced `by` be refused?** Read as names, `[admit: Ana, Rosa by M1]` and
-  `[admit: by M1, Rosa]` would change the roll with no vote. So an admission or a removal is refused
-  if a name in it has the word "by". "Byron" and "Abby" are fine.
+- **Should a unanimous vote pass where the same count wouldn't?** The ticket says that it passes
+  "whatever its kind", but rules 3, 5 and 11 test every vote against its kind's rule, and they are
+  kept. So it is void with no quorum, and it fails if the room is empty, or if those present are
+  short of a majority of `all members`, as 3 of 5 are of 2/3. Each of those is flagged.
 
 ## Rules that must always hold
 1. Only an amendment that passed changes the wording beneath it.
@@ -21,10 +22,15 @@
 11. Each vote is tested against the roll and rules as they stood when it was taken. No later change
     alters its count or outcome.
 12. A change that names a motion is made only if that motion was adopted.
+13. A unanimous vote closes just the pending question.
+14. Minutes that have only counted votes give the same register as before there were unanimous ones.
 
 ## Other rules that a user would notice
 - The count stands over the recorded outcome, and a void vote passes nothing. But a postponement is
   followed as it was recorded, even on a void vote, and is flagged all the same.
+- A unanimous vote is the count of all the members present on one side, with that count's outcome
+  and flags. So one against is void with no quorum too. If one falls short of its majority, the flag
+  says what was needed, though the vote's own line doesn't.
 - The marks and the register are in English. The narrative, the names, the kinds of question and the
   wording can be in any language.
 - The rules file says how things stood at first. `admit`, `remove` and `rule` marks change that from
@@ -37,6 +43,8 @@
   if the mark names one. The mark's other names still take effect.
 - A mark whose motion isn't ADOPTED gets its one flag whatever its names are, even if it would have
   removed the last member. An unknown kind or a bad setting is still refused.
+- An admission or a removal is refused if a name in it has the word "by", as in
+  `[admit: Ana, Rosa by M1]` or `[admit: by M1, Rosa]`. "Byron" and "Abby" are fine.
 - A rule mark is listed as a change even if the setting already had that value.
 - `tie: none` is for rule marks only. Once a kind has a second call quorum, no mark takes it away.
 - The chair may vote and then break a tie: with 8 present, 4 to 4 and a casting vote isn't flagged.
@@ -79,4 +87,5 @@
   or resumed motion while another is pending; an amendment or a second postponement while a
   postponement is pending; resuming a decided motion; a kind with no rule; a meeting that is dated
   before the one before it; a change by a label that hasn't been moved; a rule mark with a bad
-  setting or no `by`; and removing the last member. Only the first mistake is reported.
+  setting or no `by`; `unanimous` with anything but `passed` or `failed` after it; and removing the
+  last member. Only the first mistake is reported.
