@@ -5,7 +5,7 @@ import time { Date }
 import ./business { Business, Question, Stamp }
 import ./bylaws { Bylaws }
 import ./majority {
-  Call, Outcome, Room, Rule, RuleSetting, has_stray_casting_vote, is_overcounted, is_quorate,
+  Call, Outcome, Room, Rule, RuleSetting, Tally, has_stray_casting_vote, is_overcounted, is_quorate,
   passes,
 }
 import ./marks { Event, Mark, Proposal, Revision, Vote }
@@ -167,7 +167,7 @@ pub fn Assembly.follow(edit self, mark: Mark) {
     @motions[at].history.last() is some(entry)
       and entry.step is :voted(_, poll, _)
       and earlier.terms() == (poll.rule, poll.room)
-      and poll.tally == vote.tally
+      and poll.tally == tally_of(vote, poll.room)
   }
 
   claim every at, was in earlier.motions { keeps_history(was, @motions[at]) }
@@ -398,9 +398,10 @@ fn Assembly.vote(edit self, vote: Vote, place: Place) {
       present: @roll.present.size,
       call: @current_meeting().call,
     },
-    tally: vote.tally,
+    tally: vote.tally(@roll.present.size),
     is_recorded_as_passed: vote.is_recorded_as_passed,
     is_attendance_uncertain: @roll.is_uncertain,
+    is_unanimous: vote.voting is :unanimous,
   }
 
   @flags.append(poll.faults().map(fault => Flag { place, concern: :count(subject, poll, fault) }))

@@ -769,6 +769,232 @@ test "a postponed motion returns under the rules as they were changed" with scen
   })
 }
 
+const unanimity_rules = """
+  member: Ana Pérez
+  member: Benito Ruiz
+  member: Celia Montes
+  member: Darío Luna
+  guest: Rosa Mora
+  kind: ordinary
+  quorum: more than 1/2
+  majority: more than 1/2 of votes cast
+  kind: land
+  quorum: at least 3/4
+  majority: at least 2/3 of members present
+  kind: amendment
+  quorum: more than 1/2
+  majority: more than 1/2 of votes cast
+  kind: postponement
+  quorum: none
+  majority: more than 1/2 of votes cast
+  """
+
+test "a unanimous vote shows its side and the attendance, without the guests" with scenarios {
+  acta = """
+    [meeting: 2027-01-03] [arrive: Ana Pérez, Benito Ruiz, Celia Montes, Rosa Mora]
+    [motion: M1, ordinary, "Aportar $500 al año para el camino."]
+    Se aprueba por unanimidad [vote: unanimous, passed].
+    """
+
+  stdout = """
+    REGISTER OF DECISIONS
+
+    M1 (ordinary): ADOPTED on 2027-01-03
+      Wording:  “Aportar $500 al año para el camino.”
+      2027-01-03 acta.txt:2: moved
+      2027-01-03 acta.txt:3: the motion passed
+          unanimously for; 3 of 4 present
+
+    No flags.
+
+    """
+
+  with_tool(() => {
+    expect run_with_rules(unanimity_rules, [("acta.txt", acta)])
+      == CommandResult { exit_code: 0, stdout }
+  })
+}
+
+test "a unanimous vote closes just the pending amendment, and a count is printed as one"
+    with scenarios {
+  acta = """
+    [meeting: 2027-01-03] [arrive: Ana Pérez, Benito Ruiz, Celia Montes, Rosa Mora]
+    [motion: M1, ordinary, "Aportar $500 al año para el camino."]
+    [amend: strike "$500 al año" insert "$30 al mes"]
+    [amend: strike "30" insert "40"] [vote: unanimous, passed]
+    Entra [arrive: Darío Luna]. [Vote:  UNANIMOUS ,
+    Passed]
+    [amend: insert "y el pozo" after "camino"] [vote: unanimous, failed]
+    [vote: 4 for, 0 against, passed]
+    """
+
+  stdout = """
+    REGISTER OF DECISIONS
+
+    M1 (ordinary): ADOPTED on 2027-01-03
+      Wording:  “Aportar $40 al mes para el camino.”
+      As moved: “Aportar $500 al año para el camino.”
+      2027-01-03 acta.txt:2: moved
+      2027-01-03 acta.txt:4: amendment 2 to amendment 1 (strike “30” and insert “40”) passed
+          unanimously for; 3 of 4 present
+      2027-01-03 acta.txt:5: amendment 1 (strike “$500 al año” and insert “$40 al mes”) passed
+          unanimously for; 4 of 4 present
+      2027-01-03 acta.txt:7: amendment 3 (insert “y el pozo” after “camino”) failed
+          unanimously against; 4 of 4 present
+      2027-01-03 acta.txt:8: the motion passed
+          4 for, 0 against, 0 abstaining; 4 of 4 present; needed 3 (more than 1/2 of votes cast)
+
+    No flags.
+
+    """
+
+  with_tool(() => {
+    expect run_with_rules(unanimity_rules, [("acta.txt", acta)])
+      == CommandResult { exit_code: 0, stdout }
+  })
+}
+
+test "unanimous votes postpone a motion and reject it" with scenarios {
+  enero = """
+    [meeting: 2027-01-03] [arrive: Ana Pérez, Benito Ruiz, Celia Montes, Rosa Mora]
+    [motion: M1, land, "Rentar La Loma por diez años."]
+    [amend: strike "diez" insert "cinco"]
+    [postpone] [vote: unanimous, failed]
+    [postpone] [vote: unanimous, passed]
+    """
+
+  febrero = """
+    [meeting: 2027-02-07] [arrive: Ana Pérez, Benito Ruiz, Celia Montes, Darío Luna]
+    [resume: M1] [vote: 3 for, 1 against, passed]
+    Nadie la apoya [vote: unanimous, failed].
+    """
+
+  stdout = """
+    REGISTER OF DECISIONS
+
+    M1 (land): REJECTED on 2027-02-07
+      Wording:  “Rentar La Loma por cinco años.”
+      As moved: “Rentar La Loma por diez años.”
+      2027-01-03 enero.txt:2: moved
+      2027-01-03 enero.txt:4: the postponement failed
+          unanimously against; 3 of 4 present
+      2027-01-03 enero.txt:5: the postponement passed
+          unanimously for; 3 of 4 present
+      2027-02-07 febrero.txt:2: resumed
+      2027-02-07 febrero.txt:2: amendment 1 (strike “diez” and insert “cinco”) passed
+          3 for, 1 against, 0 abstaining; 4 of 4 present; needed 3 (more than 1/2 of votes cast)
+      2027-02-07 febrero.txt:3: the motion failed
+          unanimously against; 4 of 4 present
+
+    No flags.
+
+    """
+
+  with_tool(() => {
+    expect run_with_rules(unanimity_rules, [("enero.txt", enero), ("febrero.txt", febrero)])
+      == CommandResult { exit_code: 0, stdout }
+  })
+}
+
+test "a motion that is adopted unanimously changes the roll" with scenarios {
+  acta = """
+    [meeting: 2027-01-03] [arrive: Ana Pérez, Benito Ruiz, Celia Montes, Rosa Mora]
+    [motion: M1, land, "Aceptar a Rosa Mora como ejidataria."]
+    [vote: unanimous, passed] [admit: Rosa Mora, by M1]
+    [motion: M2, ordinary, "Comprar una bomba."] [vote: unanimous, passed]
+    Sale [leave: Ana Pérez].
+    [motion: M3, ordinary, "Pintar la casa ejidal."] [vote: unanimous, passed]
+    """
+
+  stdout = """
+    REGISTER OF DECISIONS
+
+    M1 (land): ADOPTED on 2027-01-03
+      Wording:  “Aceptar a Rosa Mora como ejidataria.”
+      2027-01-03 acta.txt:2: moved
+      2027-01-03 acta.txt:3: the motion passed
+          unanimously for; 3 of 4 present
+
+    M2 (ordinary): ADOPTED on 2027-01-03
+      Wording:  “Comprar una bomba.”
+      2027-01-03 acta.txt:4: moved
+      2027-01-03 acta.txt:4: the motion passed
+          unanimously for; 4 of 5 present
+
+    M3 (ordinary): ADOPTED on 2027-01-03
+      Wording:  “Pintar la casa ejidal.”
+      2027-01-03 acta.txt:6: moved
+      2027-01-03 acta.txt:6: the motion passed
+          unanimously for; 3 of 5 present
+
+    CHANGES
+
+    2027-01-03 acta.txt:3: Rosa Mora admitted by M1; 5 on the roll
+    Roll now: Ana Pérez, Benito Ruiz, Celia Montes, Darío Luna, Rosa Mora
+
+    No flags.
+
+    """
+
+  with_tool(() => {
+    expect run_with_rules(unanimity_rules, [("acta.txt", acta)])
+      == CommandResult { exit_code: 0, stdout }
+  })
+}
+
+test "a unanimous amendment that doesn't fit changes nothing" with scenarios {
+  acta = """
+    [meeting: 2027-01-03] [arrive: Ana Pérez, Benito Ruiz, Celia Montes, Rosa Mora]
+    [motion: M1, ordinary, "Aportar $500 al año para el camino."]
+    [amend: strike "pozo"] [vote: unanimous, passed]
+    [vote: unanimous, passed]
+    """
+
+  stdout = """
+    REGISTER OF DECISIONS
+
+    M1 (ordinary): ADOPTED on 2027-01-03, IN DOUBT (see the flags)
+      Wording:  “Aportar $500 al año para el camino.”
+      2027-01-03 acta.txt:2: moved
+      2027-01-03 acta.txt:3: amendment 1 (strike “pozo”) passed, and doesn't fit the wording, which is unchanged
+          unanimously for; 3 of 4 present
+      2027-01-03 acta.txt:4: the motion passed
+          unanimously for; 3 of 4 present
+
+    FLAGS
+
+    acta.txt:3: amendment 1 of M1: the words that it names aren't in the wording beneath it
+
+    """
+
+  with_tool(() => {
+    expect run_with_rules(unanimity_rules, [("acta.txt", acta)])
+      == CommandResult { exit_code: 1, stdout }
+  })
+}
+
+test "a unanimous vote is refused with abstentions, no outcome or nothing pending" with scenarios {
+  forms = "[vote: 7 for, 3 against, 1 abstaining, passed] or [vote: unanimous, passed], or failed"
+  (votes, message) = each(
+    ("[vote: unanimous, 1 abstaining, passed]", "acta.txt:3: expected {forms}"),
+    ("[vote: unanimous]", "acta.txt:3: expected {forms}"),
+    (
+      "[vote: unanimous, passed]\n[vote: unanimous, passed]",
+      "acta.txt:4: there is no pending question to vote on",
+    ),
+  )
+
+  acta = """
+    [meeting: 2027-01-03] [arrive: Ana Pérez, Benito Ruiz, Celia Montes, Rosa Mora]
+    [motion: M1, ordinary, "Aportar $500 al año para el camino."]
+    {votes}
+    """
+
+  with_tool(() => {
+    expect run_with_rules(unanimity_rules, [("acta.txt", acta)]) == refusal(message)
+  })
+}
+
 test "a refused file gives its place, and no register" with scenarios {
   with_tool(() => {
     expect run_command("rules.txt febrero.txt") == refusal("febrero.txt:5: there is no motion M2")

@@ -9,7 +9,11 @@ import ./place { Place }
 import ./wording { Wording }
 
 pub data Proposal { label: Text, kind: Text, wording: Wording }
-pub data Vote { tally: Tally, is_recorded_as_passed: Bool }
+
+// In a unanimous vote, every member present is on the side of the recorded outcome.
+pub type Voting = counted(Tally) | unanimous
+
+pub data Vote { voting: Voting, is_recorded_as_passed: Bool }
 
 // A change to the roll or the rules, which holds from its mark on.
 pub type Revision =
@@ -38,12 +42,20 @@ table Keyword | form: Str {
   motion      | `[motion: LABEL, KIND, "WORDS"]`
   amend       | `[amend: strike "WORDS" insert "WORDS"], or strike, insert…after, insert…before, add or substitute`
   postpone    | "[postpone]"
-  vote        | "[vote: 7 for, 3 against, 1 abstaining, passed], or failed"
+  vote        | "[vote: 7 for, 3 against, 1 abstaining, passed] or [vote: unanimous, passed], or failed"
   withdraw    | "[withdraw]"
   resume      | "[resume: LABEL]"
   admit       | "[admit: NAME, NAME] or [admit: NAME, NAME, by LABEL]"
   remove      | "[remove: NAME, NAME] or [remove: NAME, NAME, by LABEL]"
   rule        | "[rule: KIND, SETTING: VALUE, by LABEL]"
+}
+
+pub fn Vote.tally(self, members_present: Size) -> Tally {
+  match @voting {
+    :counted(tally) => tally
+    :unanimous if @is_recorded_as_passed => Tally { in_favor: members_present, against: 0 }
+    :unanimous => Tally { in_favor: 0, against: members_present }
+  }
 }
 
 // Reads one file of minutes. It has to begin a meeting, so that nobody is counted as present
@@ -174,15 +186,24 @@ fn parse_amendment(details: Str) -> Amendment? {
 
 fn parse_vote(details: Str) -> Vote? {
   parts = try items(details.lower_ascii())
-  [in_favor, against, .., recorded] = parts else return none
+  recorded = try parts.last()
   if recorded is not "passed" | "failed" { return none }
+  voting: Voting = match parts[..parts.size - 1] {
+    ["unanimous"] => :unanimous
+    counts => :counted(try parse_tally(counts))
+  }
 
+  Vote { voting, is_recorded_as_passed: recorded == "passed" }
+}
+
+fn parse_tally(parts: [Text]) -> Tally? {
+  [in_favor, against, ..] = parts else return none
   var tally = Tally {
     in_favor: try count(in_favor, " for"),
     against: try count(against, " against"),
   }
 
-  var extras = parts[2..parts.size - 1]
+  var extras = parts[2..]
   if extras.first() is some(first) and count(first, " abstaining") is some(abstaining) {
     tally.abstaining = abstaining
     extras = extras[1..]
@@ -195,7 +216,7 @@ fn parse_vote(details: Str) -> Vote? {
     else => return none
   }
 
-  Vote { tally, is_recorded_as_passed: recorded == "passed" }
+  tally
 }
 
 fn count(part: Str, suffix: Str) -> Count? {

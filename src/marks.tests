@@ -76,7 +76,17 @@ test "a vote reads back as it was written" (tally: Tally, is_recorded_as_passed:
   }
 
   text.add(if is_recorded_as_passed { ", passed" } else { ", failed" })
-  expect event(text) == :vote(Vote { tally, is_recorded_as_passed })
+  expect event(text) == :vote(Vote { voting: :counted(tally), is_recorded_as_passed })
+}
+
+test "a unanimous vote has only its outcome" {
+  (text, is_recorded_as_passed) = each(
+    ("vote: unanimous, passed", true),
+    ("vote:unanimous,failed", false),
+    (" VOTE :\tUnanimous\n, FAILED ", false),
+  )
+
+  expect event(text) == :vote(Vote { voting: :unanimous, is_recorded_as_passed })
 }
 
 test "a mark that isn't in its form is refused" {
@@ -115,6 +125,19 @@ test "a mark that isn't in its form is refused" {
     "vote: 7 for, -3 against, passed",
     "vote: 7 for, 3 against, 1 abstaining, 2 abstaining, passed",
     "vote: 99999999999999999999 for, 0 against, passed",
+    "vote: passed",
+    "vote: unanimous",
+    "vote: unanimous,",
+    "vote: unanimous passed",
+    "vote: unanimous, for",
+    "vote: passed, unanimous",
+    "vote: unanimous, passed, failed",
+    "vote: unanimous, unanimous, passed",
+    "vote: unanimous, 7 for, 0 against, passed",
+    "vote: 7 for, 0 against, unanimous, passed",
+    "vote: 7 for, unanimous, passed",
+    "vote: unanimous, 0 abstaining, passed",
+    "vote: unanimous, casting vote against, failed",
   )
 
   expect refusal("[meeting: 2027-01-10]\n[{mark}]")

@@ -9,6 +9,7 @@ pub data Poll {
   tally: Tally,
   is_recorded_as_passed: Bool,
   is_attendance_uncertain: Bool = false,
+  is_unanimous: Bool = false,  // Nobody took a count, and the tally comes from the attendance.
 }
 
 pub type Fault =

@@ -98,16 +98,20 @@ spec fn begins_as(proposal: Proposal, place: Place, business: Business) -> Bool 
     and not business.is_postponement_pending
 }
 
+// Gives the count that a vote stands for.
+spec fn tally_of(vote: Vote, room: Room) -> Tally {
+  if vote.voting is :counted(tally) { return tally }
+  in_favor = if vote.is_recorded_as_passed { room.present } else { 0 }
+  Tally { in_favor, against: room.present - in_favor, abstaining: 0, casting: none }
+}
+
 // Gives what the count comes to, if the event is a vote.
 spec fn Assembly.outcome_of(self, event: Event) -> Outcome? {
   :vote(vote) = event else return none
   (rule, room) = try @terms()
-  if passes(rule, room, vote.tally) { return :passed }
-  if is_overcounted(vote.tally, room.present) or not is_quorate(rule, room) {
-    :void
-  } else {
-    :failed
-  }
+  tally = tally_of(vote, room)
+  if passes(rule, room, tally) { return :passed }
+  if is_overcounted(tally, room.present) or not is_quorate(rule, room) { :void } else { :failed }
 }
 
 // Says what an event does to the motion that is on the floor.
@@ -143,7 +147,7 @@ spec fn takes_effect(event: Event, outcome: Outcome?, was: Business, now: Busine
 }
 
 spec fn Assembly.has_fault(self, rule: Rule, room: Room, vote: Vote, fault: Fault) -> Bool {
-  tally = vote.tally
+  tally = tally_of(vote, room)
   match fault {
     :uncertain_attendance => @roll.is_uncertain
     :too_many_ballots => is_overcounted(tally, room.present)

@@ -146,16 +146,24 @@ fn describe_share(share: Share) -> Text {
   "{if share.is_strict { "more than" } else { "at least" }} {share.numerator}/{share.denominator}"
 }
 
-fn describe_count(poll: Poll) -> Text {
+fn describe_ballots(poll: Poll) -> Text {
+  if poll.is_unanimous {
+    return if poll.is_recorded_as_passed { "unanimously for" } else { "unanimously against" }
+  }
+
   tally = poll.tally
   var text = "{tally.in_favor} for, {tally.against} against, {tally.abstaining} abstaining"
   if tally.casting is some(side) {
     text.add(if side is :in_favor { ", casting vote for" } else { ", casting vote against" })
   }
 
-  text.add("; {poll.room.present} of {poll.room.members} present")
-  if poll.outcome() is not :void {
-    needed = poll.rule.votes_needed(poll.room, tally)
+  text
+}
+
+fn describe_count(poll: Poll) -> Text {
+  var text = "{describe_ballots(poll)}; {poll.room.present} of {poll.room.members} present"
+  if not poll.is_unanimous and poll.outcome() is not :void {
+    needed = poll.rule.votes_needed(poll.room, poll.tally)
     text.add("; needed {needed} ({describe_share(poll.rule.majority)} of {poll.rule.base.phrase})")
   }
 
