@@ -160,9 +160,28 @@ test "a pending amendment is voted under the rule that stands at its vote" {
     == "adopted Pagar $500. | pending Cercar. Hoy."
 }
 
+test "a unanimous vote needs a quorum, on either side" {
+  so_far = `[leave: Darío, Eva] [motion: M1, land, "Cercar."]`
+  expect summary(so_far + "[vote: unanimous, passed]")
+    == "void Cercar. | M1 no_quorum | M1 disagrees_with_record"
+  expect summary(so_far + "[vote: unanimous, failed]") == "void Cercar. | M1 no_quorum"
+}
+
+test "a room with only a guest in it adopts nothing unanimously" {
+  expect summary(
+    "[meeting: 2027-01-20, second call] [arrive: Lic. Soto] {fee} [vote: unanimous, passed]"
+  ) == "rejected Pagar $500. | M1 disagrees_with_record"
+}
+
+test "a unanimous vote is in doubt after an unknown name has left" {
+  expect summary("[leave: Zoe] {fee} [vote: unanimous, passed]")
+    == "adopted Pagar $500. | Zoe not_on_roll | M1 uncertain_attendance"
+}
+
 test "marks that can't be followed are refused" {
   (minutes, message) = each(
     ("[vote: 1 for, 0 against, passed]", "there is no pending question to vote on"),
+    ("[vote: unanimous, failed]", "there is no pending question to vote on"),
     (`[amend: add "Hoy."]`, "there is no pending question to amend"),
     ("[postpone]", "there is no pending question to postpone"),
     ("[withdraw]", "there is no pending question to withdraw"),

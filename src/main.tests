@@ -995,6 +995,43 @@ test "a unanimous vote is refused with abstentions, no outcome or nothing pendin
   })
 }
 
+test "a unanimous vote that is short of a majority of all members fails" with scenarios {
+  acta = """
+    [meeting: 2027-01-03] [arrive: Ana Pérez, Benito Ruiz, Celia Montes, Rosa Mora]
+    [motion: M1, land, "Vender La Loma."] [vote: unanimous, passed]
+    [remove: Darío Luna, by M1] [arrive: Darío Luna]
+    [motion: M2, land, "Rentar La Loma."] [vote: unanimous, passed]
+    """
+
+  stdout = """
+    REGISTER OF DECISIONS
+
+    M1 (land): REJECTED on 2027-01-03, IN DOUBT (see the flags)
+      Wording:  “Vender La Loma.”
+      2027-01-03 acta.txt:2: moved
+      2027-01-03 acta.txt:2: the motion failed, but was recorded as passed
+          unanimously for; 3 of 4 present
+
+    M2 (land): ADOPTED on 2027-01-03
+      Wording:  “Rentar La Loma.”
+      2027-01-03 acta.txt:4: moved
+      2027-01-03 acta.txt:4: the motion passed
+          unanimously for; 4 of 4 present
+
+    FLAGS
+
+    acta.txt:2: M1: recorded as passed, but it failed: unanimously for; 3 of 4 present; needed 4 (more than 3/4 of all members)
+    acta.txt:3: M1: not adopted, so this change isn't made
+
+    """
+
+  strict =
+    unanimity_rules.replace("at least 2/3 of members present", "more than 3/4 of all members")
+  with_tool(() => {
+    expect run_with_rules(strict, [("acta.txt", acta)]) == CommandResult { exit_code: 1, stdout }
+  })
+}
+
 test "a refused file gives its place, and no register" with scenarios {
   with_tool(() => {
     expect run_command("rules.txt febrero.txt") == refusal("febrero.txt:5: there is no motion M2")

@@ -109,7 +109,10 @@ fn describe_question(question: Question) -> Text {
 fn describe_step(step: Step) -> Text {
   match step {
     :moved => "moved"
-    :voted(question, poll, misfit) => "{describe_question(question)} {describe_result(question, poll, misfit)}\n      {describe_count(poll)}"
+    :voted(question, poll, misfit) => {
+      count = describe_count(poll, shows_needed: not poll.is_unanimous)
+      "{describe_question(question)} {describe_result(question, poll, misfit)}\n      {count}"
+    }
     :withdrawn(question) => "{describe_question(question)} was withdrawn"
     :left_unfinished => "still pending when the next meeting opened"
     :resumed => "resumed"
@@ -160,9 +163,9 @@ fn describe_ballots(poll: Poll) -> Text {
   text
 }
 
-fn describe_count(poll: Poll) -> Text {
+fn describe_count(poll: Poll, shows_needed: Bool) -> Text {
   var text = "{describe_ballots(poll)}; {poll.room.present} of {poll.room.members} present"
-  if not poll.is_unanimous and poll.outcome() is not :void {
+  if shows_needed and poll.outcome() is not :void {
     needed = poll.rule.votes_needed(poll.room, poll.tally)
     text.add("; needed {needed} ({describe_share(poll.rule.majority)} of {poll.rule.base.phrase})")
   }
@@ -199,8 +202,7 @@ fn describe_fault(fault: Fault, poll: Poll) -> Text {
     } else {
       "the casting vote is ignored, since the rule doesn't give one"
     }
-    :disagrees_with_record =>
-      "recorded as {recorded(poll)}, but it {counted(poll)}: {describe_count(poll)}"
+    :disagrees_with_record => "recorded as {recorded(poll)}, but it {counted(poll)}: {describe_count(poll, shows_needed: true)}"
   }
 }
 
