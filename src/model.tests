@@ -83,7 +83,7 @@ fn fewest(share: Str, whole: Int) -> Int {
   }
 }
 
-data Ballots { yes: Int, no: Int, blank: Int, casting: Text? }
+data Ballots { yes: Int, no: Int, blank: Int, casting: Text?, unanimously: Text? = none }
 
 // A question's own letters, and for an amendment, what it does and the letters that it names.
 data Layer { verb: Text, own: Text, named: Text = "", number: Int = 0 }
@@ -423,13 +423,24 @@ fn draw_ballots() -> Ballots {
   Ballots { yes, no, blank: Sim.below(2), casting }
 }
 
+fn Model.all_present(self, recorded: Str) -> Ballots {
+  nobody = Ballots { yes: 0, no: 0, blank: 0, casting: none }
+  if recorded == "passed" {
+    Ballots { ..nobody, yes: @present.size, unanimously: "for" }
+  } else {
+    Ballots { ..nobody, no: @present.size, unanimously: "against" }
+  }
+}
+
 fn Ballots.as_marked(self) -> Text {
+  if @unanimously is not none { return "unanimous" }
   casting = if @casting is some(side) { ", casting vote {side}" } else { "" }
   "{@yes} for, {@no} against, {@blank} abstaining{casting}"
 }
 
-// Flags what is wrong with a count. Returns its outcome and its details, in the register's words.
-fn Model.count(edit self, at: Size, ballots: Ballots) -> (Text, Text) {
+// Flags what is wrong with a count. Returns its outcome, its details and what it needed, in the
+// register's words.
+fn Model.count(edit self, at: Size, ballots: Ballots) -> (Text, Text, Text) {
   terms = copy @terms[@items[at].voting_kind()]
   (here, cast) = (@present.size, ballots.yes + ballots.no + ballots.blank)
   quorum_share = if @is_second_call { terms.second_quorum else terms.quorum } else { terms.quorum }
@@ -454,8 +465,9 @@ fn Model.count(edit self, at: Size, ballots: Ballots) -> (Text, Text) {
     }
   }
 
-  details = "{ballots.as_marked()}; {here} of {@roll.size} present"
-  if cast > here or here < quorum { return ("had a void vote", details) }
+  sides = if ballots.unanimously is some(side) { "unanimously {side}" } else { ballots.as_marked() }
+  details = "{sides}; {here} of {@roll.size} present"
+  if cast > here or here < quorum { return ("had a void vote", details, "") }
   whole = match terms.base {
     "votes cast" => on_both_sides
     "ballots" => cast
@@ -467,20 +479,22 @@ fn Model.count(edit self, at: Size, ballots: Ballots) -> (Text, Text) {
   needed = max(1, max(fewest(terms.share, whole), fewest(terms.share, on_both_sides)))
   (
     if support >= needed { "passed" } else { "failed" },
-    "{details}; needed {needed} ({terms.share} of {terms.base})",
+    details,
+    "; needed {needed} ({terms.share} of {terms.base})",
   )
 }
 
 fn Model.vote(edit self, at: Size) {
-  (ballots, recorded) = (draw_ballots(), pick(["passed", "failed"]))
+  recorded = pick(["passed", "failed"])
+  ballots = if Sim.below(4) == 0 { @all_present(recorded) } else { draw_ballots() }
   @minutes.push("[vote: {ballots.as_marked()}, {recorded}]")
   if @has_stranger_left {
     @doubt(at, "an unknown name left earlier, so the attendance is uncertain")
   }
 
-  (counted, details) = @count(at, ballots)
+  (counted, details, needed) = @count(at, ballots)
   if (counted == "passed") != (recorded == "passed") {
-    @doubt(at, "recorded as {recorded}, but it {counted}: {details}")
+    @doubt(at, "recorded as {recorded}, but it {counted}: {details}{needed}")
   }
 
   var step = "{@items[at].question()} {counted}"
@@ -511,7 +525,7 @@ fn Model.vote(edit self, at: Size) {
     }
   }
 
-  @record(at, "{step}\n      {details}")
+  @record(at, "{step}\n      {details}{if ballots.unanimously is none { needed } else { "" }}")
 }
 
 fn Model.step(edit self) {
