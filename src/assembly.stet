@@ -6,7 +6,7 @@ import ./business { Business, Question, Stamp }
 import ./bylaws { Bylaws }
 import ./majority {
   Call, Outcome, Room, Rule, RuleSetting, Tally, has_stray_casting_vote, is_overcounted, is_quorate,
-  passes,
+  passes, reaches,
 }
 import ./marks { Event, Mark, Proposal, Revision, Vote }
 import ./motion { applies_last, drops_last, reads_the_same, stacks }
@@ -168,6 +168,8 @@ pub fn Assembly.follow(edit self, mark: Mark) {
       and entry.step is :voted(_, poll, _)
       and earlier.terms() == (poll.rule, poll.room)
       and poll.tally == tally_of(vote, poll.room)
+      and poll.is_unanimous == (vote.voting is :unanimous)
+      and poll.is_recorded_as_passed == vote.is_recorded_as_passed
   }
 
   claim every at, was in earlier.motions { keeps_history(was, @motions[at]) }
@@ -190,6 +192,15 @@ pub fn Assembly.follow(edit self, mark: Mark) {
       reads_the_same(was.motion, @motions[at].motion)
         and (@motions[at].status is :adopted) == (was.status is :adopted)
     }
+  }
+
+  // "Unanimous" never lets too few members decide, and never holds back enough of them.
+  claim if mark.event is :vote(vote)
+      and vote.voting is :unanimous
+      and earlier.terms() is some((rule, room)) {
+    has_passed == (vote.is_recorded_as_passed and are_enough_to_pass(rule, room))
+      and not has_count_flag(@flags, first_new, :too_many_ballots)
+      and not has_count_flag(@flags, first_new, :stray_casting_vote)
   }
 
   claim if succeeds and earlier.floor is some(at) {

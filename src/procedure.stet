@@ -105,6 +105,12 @@ spec fn tally_of(vote: Vote, room: Room) -> Tally {
   Tally { in_favor, against: room.present - in_favor, abstaining: 0, casting: none }
 }
 
+// Says that the members present can pass a question, if they all want to.
+spec fn are_enough_to_pass(rule: Rule, room: Room) -> Bool {
+  whole = if rule.base is :all_members { room.members } else { room.present }
+  room.present > 0 and is_quorate(rule, room) and reaches(room.present, rule.majority, whole)
+}
+
 // Gives what the count comes to, if the event is a vote.
 spec fn Assembly.outcome_of(self, event: Event) -> Outcome? {
   :vote(vote) = event else return none
