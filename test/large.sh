@@ -68,3 +68,9 @@ test "$(grep -c ' admitted by Long; 20000 on the roll$' register)" = 20000
 test "$(grep -c ' ordinary changed by Long; ' register)" = 20000
 test "$(grep -c ' removed[; ]' register)" = 39999
 grep -qx 'Roll now: Heredera 20000' register
+
+# The same changes, with every vote unanimous in a room of 20,000.
+sed 's/vote: [0-9]* for, [0-9]* against/vote: unanimous/' changes > unanimous
+"$PROGRAM" rules unanimous > register
+test "$(grep -c ': ADOPTED on 2027-01-10$' register)" = 20001
+test "$(grep -cx '      unanimously for; 20000 of 20000 present' register)" = 20001
