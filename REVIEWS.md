@@ -66,3 +66,75 @@ Each of these was seen. They look deliberate, or could be wanted, but could hurt
 - A link, a pipe, a folder, Latin-1, files in the wrong order, the register as input and a full disk.
 - 100,000 motions, 100,000 postponements, 3,000 files, and 2,000 amendments to 20,000 words. Each
   took under a second.
+
+## 2027-01-08, a second review, at 8b780de
+Two more bugs. Each adopts a figure that nobody moved, with "No flags" and exit 0. The code is as it
+was in the review above, so all of that still stands, and the numbers go on from it. The inputs use
+example/rules.txt.
+
+### Bug 3. A replacement that begins at a comma runs into the number before it
+
+    [meeting: 2027-01-03, second call] [arrive: Ana Pérez]
+    [motion: M1, ordinary, "Cobrar desde 2027, sin recargo."]
+    [amend: strike ", sin recargo" insert ".5% de recargo"]
+    [vote: unanimous, passed] [vote: unanimous, passed]
+
+- **Right:** “Cobrar desde 2027 .5% de recargo.”, as it is when there is no comma. NOTES.md says that
+  an amendment doesn't join words that were apart, and that only `insert … after` may complete a
+  word. Unlike in question 8, a space did part these, and the amendment doesn't name "2027".
+- **Seen:** ADOPTED as “Cobrar desde 2027.5% de recargo.”
+- Likewise "; 100" to ",100" in "Lotes 5; 100." gives "Lotes 5,100.", and ": 5%" to ".5%" in
+  "Cuota: 5%." gives "Cuota.5%."
+
+### Bug 4. The `$` of "500 $" moves to the next number
+
+    [meeting: 2027-01-03, second call] [arrive: Ana Pérez]
+    [motion: M1, ordinary, "Pagar 500 $."]
+    [amend: insert "2 veces al año" after "500 $"]
+    [vote: unanimous, passed] [vote: unanimous, passed]
+
+- **Right:** “Pagar 500 $ 2 veces al año.” NOTES.md says that a sign that is attached to no word is
+  spaced like a word, and "500$" does keep its sign.
+- **Seen:** ADOPTED as “Pagar 500 $2 veces al año.”
+- `add` does the same, and so does changing "pesos" to "$" in "Pagar 500 pesos 2 veces al año."
+  Striking "/ha" from "Rentar a 500 $/ha 2 años." gives "Rentar a 500 $2 años." A lone `%` sticks
+  too: "monto" to "%" in "el monto de la cosecha" gives "el% de la cosecha".
+- A test in src/wording.tests expects a lone `$` and `%` to stick, so it and NOTES.md disagree.
+
+### For the owner to decide
+Each of these was seen. They look deliberate, or could be wanted, but could hurt a user.
+
+9. **Should an amendment be flagged if its words also appear in another form?** "$500" to "$600" in
+   "Pagar $500/mes y $500 de multa." changes the fine, with no flag, since "500/mes" is one word. The
+   same goes for a missing space ("maíz,frijol"), for “La Loma” beside "La Loma", for the "ﬁ" of
+   text from a PDF, and for an invisible U+200D or U+FE0F after one of the two.
+10. **Should two members on one line of the rules be refused?** `member: Lucía Núñez member: Mateo
+    Salas` is one person. While both are absent, 6 of the 12 make a quorum of more than 1/2, and a
+    motion is ADOPTED with no flag. It's the same if a lone CR, a vertical tab or U+2028 parts the
+    two, which an editor may show as two lines.
+11. **Should a misspelled arrival put votes in doubt,** as a misspelled departure does? If ten arrive
+    and one is "Lucia Núñez", a land motion at 6 to 3 is ADOPTED and not IN DOUBT, though 6 of 10 is
+    short of 2/3. Only the name is flagged.
+12. **Should an old motion be able to undo a later one?** M1 admits Rosa and M2 removes her. If
+    `[admit: Rosa, by M1]` comes again, as when earlier minutes are quoted, she is back with no flag.
+13. **Should a first call after that day's second call be refused?** Two such files are taken in
+    either order. In the wrong one, the second call's removals lower the first call's quorum, and a
+    void motion is ADOPTED with no flag.
+14. **Should a motion with no words left be flagged?** It is ADOPTED as “”, with exit 0.
+15. **Should an amendment be able to part an amount from its sign?** "2 cuotas de" before "500" in
+    "Pagar $500." gives "Pagar $2 cuotas de 500." Striking "500" from "Pagar $500 2 veces." gives
+    "Pagar $2 veces." Neither is flagged.
+
+Two small things: if the minutes' lines end in CR alone, every place is given as line 1. And an
+escape character in a name in the rules file is printed as it is in "Roll now", though a mark with
+one is refused.
+
+### Tried, with nothing more found
+- 60,000 amendments that begin or end at punctuation, among 36 kinds of word, amount and sign, looking
+  for a figure that was in neither the motion nor the amendment.
+- UTF-16, a file name with a line break and a bad byte, the rules given as minutes, output sent over
+  an input, a closed output, and `--trace` to a full disk or with 100,000 marks.
+- Escaped brackets inside a mark, the first and last dates, and removing and readmitting a member who
+  is in the room.
+- 50,000 meetings or readmissions on a roll of 50,000, one motion resumed 100,000 times, a wording of
+  20,000 equal words, 200,000 nested quotations and 46 MB of narrative. Each took under a second.
