@@ -1032,6 +1032,72 @@ test "a unanimous vote that is short of a majority of all members fails" with sc
   })
 }
 
+test "a rejected motion doesn't change the roll by being taken for a name" with scenarios {
+  (mark, name) = each(
+    ("admit: Rosa Mora, by: M1", "by: M1"),
+    ("admit: Rosa Mora, por M1", "por M1"),
+    ("admit: Rosa Mora, M1", "M1"),
+    ("admit: Rosa Mora (by M1)", "Rosa Mora (by M1)"),
+    ("admit: by M1, Rosa Mora", "by M1"),
+    ("remove: Ana Pérez, por m1", "por m1"),
+  )
+
+  acta = """
+    [meeting: 2027-01-03] [arrive: Ana Pérez, Benito Ruiz, Celia Montes, Rosa Mora]
+    [motion: M1, ordinary, "Aceptar a Rosa Mora."] [vote: 1 for, 2 against, failed]
+    [{mark}]
+    [motion: M2, ordinary, "Comprar una bomba."] [vote: 3 for, 1 against, passed]
+    """
+
+  with_tool(() => {
+    result = run_with_rules(unanimity_rules, [("acta.txt", acta)])
+    expect result.exit_code == 2 and result.stdout == ""
+    expect result.stderr.starts_with("minutes: acta.txt:3: ")
+    expect result.stderr.contains("\"{name}\"")
+  })
+}
+
+test "a member may share a motion's label, and any name may have part of one" with scenarios {
+  acta = """
+    [meeting: 2027-01-03] [arrive: Ana Pérez, Benito Ruiz, Celia Montes, Rosa Mora]
+    [motion: Luna, ordinary, "Separar a Darío Luna."] [vote: 3 for, 0 against, passed]
+    [remove: Darío Luna, by Luna]
+    [motion: 1, ordinary, "Aceptar a dos avecindados."] [vote: 3 for, 0 against, passed]
+    [admit: Abby Byron, Pedro Gil (parcela 12), by 1]
+    """
+
+  stdout = """
+    REGISTER OF DECISIONS
+
+    Luna (ordinary): ADOPTED on 2027-01-03
+      Wording:  “Separar a Darío Luna.”
+      2027-01-03 acta.txt:2: moved
+      2027-01-03 acta.txt:2: the motion passed
+          3 for, 0 against, 0 abstaining; 3 of 4 present; needed 2 (more than 1/2 of votes cast)
+
+    1 (ordinary): ADOPTED on 2027-01-03
+      Wording:  “Aceptar a dos avecindados.”
+      2027-01-03 acta.txt:4: moved
+      2027-01-03 acta.txt:4: the motion passed
+          3 for, 0 against, 0 abstaining; 3 of 3 present; needed 2 (more than 1/2 of votes cast)
+
+    CHANGES
+
+    2027-01-03 acta.txt:3: Darío Luna removed by Luna; 3 on the roll
+    2027-01-03 acta.txt:5: Abby Byron admitted by 1; 4 on the roll
+    2027-01-03 acta.txt:5: Pedro Gil (parcela 12) admitted by 1; 5 on the roll
+    Roll now: Ana Pérez, Benito Ruiz, Celia Montes, Abby Byron, Pedro Gil (parcela 12)
+
+    No flags.
+
+    """
+
+  with_tool(() => {
+    expect run_with_rules(unanimity_rules, [("acta.txt", acta)])
+      == CommandResult { exit_code: 0, stdout }
+  })
+}
+
 test "a refused file gives its place, and no register" with scenarios {
   with_tool(() => {
     expect run_command("rules.txt febrero.txt") == refusal("febrero.txt:5: there is no motion M2")
