@@ -4,6 +4,7 @@ part procedure
 import time { Date }
 import ./business { Business, Question, Stamp }
 import ./bylaws { Bylaws }
+import ./labels { is_among, words_of }
 import ./majority {
   Call, Outcome, Room, Rule, RuleSetting, Tally, has_stray_casting_vote, is_overcounted, is_quorate,
   passes, reaches,

@@ -1,3 +1,4 @@
+import sim
 import ./bylaws
 import ./marks
 
@@ -151,6 +152,39 @@ test "a change by a motion that isn't adopted gets one flag, and does nothing el
   minutes = "{so_far} [{change}, by m1]"
   expect summary(minutes) == "{summary(so_far)} | M1 not_adopted"
   expect Assembly { ..after(minutes), flags: after(so_far).flags } == after(so_far)
+}
+
+// Draws a mark that has `words` among its names, with any punctuation around them.
+fn change_mentioning(words: Str) -> Text {
+  marks: List<Text> = [" ", " ", ",", ":", ".", "-", "/", "_", "(", ")", "«", "’", "#", "—", "¿"]
+  start = sim.one_of(["admit: Lic. Soto", "admit: Zoe, por", "remove: Ana", "remove: Ana, "])
+  spelled = sim.one_of([copy words, words.lower_ascii(), words.upper_ascii()])
+  (left, right) = (sim.one_of(marks), sim.one_of(marks))
+  ending = sim.one_of(["", right, "{right}Beto", "{right}, by Passed"])
+  "[{start}{left}{spelled}{ending}]"
+}
+
+const passed_motion = `[motion: Passed, ordinary, "Sí."] [vote: unanimous, passed]`
+
+test "no mark changes the roll if it mentions a motion that isn't adopted" (_round: u16) {
+  label = sim.one_of(["M1", "7", "Acuerdo 5", "2027/4", "#2", "Peña", "(b)"])
+  fate = sim.one_of([
+    "",
+    "[withdraw]",
+    "[postpone] [vote: unanimous, passed]",
+    "[meeting: 2027-02-07]",
+    "[vote: unanimous, failed]",
+    "[vote: 6 for, 0 against, passed]",
+  ])
+
+  so_far = "{passed_motion} [motion: {label}, ordinary, «No.»] {fate}"
+  mark = change_mentioning(sim.one_of(["", "by "]) + label)
+  assembly = after(so_far + mark) catch _ { return }
+  expect assembly.roll == after(so_far).roll
+}
+
+test "a stray \"by\" is refused, even if no label is known after it" (_round: u16) {
+  expect after(passed_motion + change_mentioning("By")) fails _
 }
 
 test "a pending amendment is voted under the rule that stands at its vote" {

@@ -22,6 +22,14 @@ spec fn is_labeled(business: Business, label: Str) -> Bool {
   NameKey(business.proposal.label) == NameKey(label)
 }
 
+// Says that one of these is nobody whom the assembly knows, and has a motion's label in it.
+spec fn Assembly.hides_a_motion(self, names: [Text]) -> Bool {
+  any name in names {
+    standing(@roll, NameKey(name)) is :stranger
+      and any business in @motions { is_among(words_of(business.proposal.label), words_of(name)) }
+  }
+}
+
 spec fn Assembly.is_in_order(self, event: Event) -> Bool {
   is_floor_free = every business in @motions { business.status is not :pending }
   match event {
@@ -46,9 +54,10 @@ spec fn Assembly.is_in_order(self, event: Event) -> Bool {
       }
 
       is_moved and match revision {
-        :admit(_) => true
-        :remove(names) => @revision_made(event) is none
-          or any person, _ in @roll.members { not is_named(names, person) }
+        :admit(names) => not @hides_a_motion(names)
+        :remove(names) => not @hides_a_motion(names)
+          and (@revision_made(event) is none
+            or any person, _ in @roll.members { not is_named(names, person) })
         :rule(kind, _, _) => @rules.has(NameKey(kind))
       }
     }
