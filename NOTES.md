@@ -21,7 +21,8 @@
 10. A vote taken after an unknown name left that meeting always puts its motion in doubt.
 11. Each vote is tested against the roll and rules as they stood when it was taken. No later change
     alters its count or outcome.
-12. A change that names a motion is made only if that motion was adopted.
+12. A change that names a motion is made only if that motion was adopted, even if the label is
+    written among the names.
 13. A unanimous vote closes just the pending question.
 14. Minutes that have only counted votes give the same register as before there were unanimous ones.
 
@@ -41,10 +42,11 @@
 - Admitting an unknown name that has left doesn't lift the doubt on that meeting's votes.
 - Admitting a member or removing someone who isn't one is flagged, but puts no motion in doubt, even
   if the mark names one. The mark's other names still take effect.
-- A mark whose motion isn't ADOPTED gets its one flag whatever its names are, even if it would have
-  removed the last member. An unknown kind or a bad setting is still refused.
-- An admission or a removal is refused if a name in it has the word "by", as in
-  `[admit: Ana, Rosa by M1]` or `[admit: by M1, Rosa]`. "Byron" and "Abby" are fine.
+- A mark whose motion isn't ADOPTED gets its one flag whomever it names, even if it would have
+  removed the last member. An unknown kind, a bad setting or a name that isn't allowed is still
+  refused.
+- Any punctuation parts the words of a name, so the label M1 is found in "por-M1", and the label 1
+  in "parcela 1/2". A label's own punctuation has to be there too: "#2" isn't found in "parcela 2".
 - A rule mark is listed as a change even if the setting already had that value.
 - `tie: none` is for rule marks only. Once a kind has a second call quorum, no mark takes it away.
 - The chair may vote and then break a tie: with 8 present, 4 to 4 and a casting vote isn't flagged.

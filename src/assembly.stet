@@ -4,7 +4,7 @@ part procedure
 import time { Date }
 import ./business { Business, Question, Stamp }
 import ./bylaws { Bylaws }
-import ./labels { is_among, words_of }
+import ./labels { Labels, is_among, words_of }
 import ./majority {
   Call, Outcome, Room, Rule, RuleSetting, Tally, has_stray_casting_vote, is_overcounted, is_quorate,
   passes, reaches,
@@ -47,6 +47,7 @@ pub type Assembly {
   meeting: Meeting? = none,
   pub readonly motions: List<Business> = [],  // in the order that they were moved
   positions: Map<NameKey, Size> = Map(),      // of each label in `motions`
+  labels: Labels = Labels(),                  // the same, to find one inside a name
   floor: Size? = none,                        // the position of the motion that is being discussed
   pub readonly changes: List<Change> = [],
   flags: List<Flag> = [],  // on the marks so far. See `final_flags`.
@@ -60,6 +61,12 @@ pub type Assembly {
   claim every at, business in @motions { @positions.get(NameKey(business.proposal.label)) == at }
   claim every label, at in @positions {
     at < @motions.size and NameKey(@motions[at].proposal.label) == label
+  }
+
+  // So is a label that is part of a name.
+  claim every business in @motions { @labels.positions.has(words_of(business.proposal.label)) }
+  claim every label, at in @labels.positions {
+    at < @motions.size and words_of(@motions[at].proposal.label) == label
   }
 
 pub fn Assembly.new(bylaws: Bylaws) -> Assembly {
@@ -373,6 +380,7 @@ fn Assembly.move(edit self, proposal: Proposal, place: Place) {
   at = @motions.size
   @motions.push(Business(proposal, @stamp(place)))
   @positions[label] = at
+  @labels.add(words_of(proposal.label), at)
   @floor = at
 }
 
@@ -424,9 +432,27 @@ fn Assembly.vote(edit self, vote: Vote, place: Place) {
   if @motions[at].status is not :pending { @floor = none }
 }
 
+// If "por M1" were taken for a name, the roll would change whatever became of M1.
+fn Assembly.check_names_hide_no_motion(self, names: [Text], place: Place) {
+  claim fails == @hides_a_motion(names)
+
+  for name in names {
+    if @roll.lists(NameKey(name)) { continue }
+    if @labels.find_among(words_of(name)) is some(at) {
+      label = @motions[at].proposal.label
+      fail place.mistake(
+        "the name \"{name}\" has the label {label} in it. To name a motion, end with \", by {label}\""
+      )
+    }
+  }
+}
+
 fn Assembly.revise(edit self, revision: Revision, by_label: Text?, place: Place) {
-  // An unknown kind is refused even if the change wouldn't be made.
-  if revision is :rule(kind, _, _) { _ = @rule_for(kind, place) }
+  // These mistakes are refused even if the change wouldn't be made.
+  match revision {
+    :admit(names) | :remove(names) => @check_names_hide_no_motion(names, place)
+    :rule(kind, _, _) => _ = @rule_for(kind, place)
+  }
 
   var as_moved: Text? = none
   if by_label is some(label) {

@@ -154,6 +154,18 @@ test "a change by a motion that isn't adopted gets one flag, and does nothing el
   expect Assembly { ..after(minutes), flags: after(so_far).flags } == after(so_far)
 }
 
+test "only a stranger's name is refused for a label" {
+  so_far = "[motion: {each("Ana", "Eva", "soto")}, ordinary, «No.»] [withdraw]"
+  expect summary("{so_far} [remove: Ana, Eva] [admit: Eva, Lic. Soto]") == "withdrawn No."
+  expect summary("{so_far} [admit: Ana Eva Soto]").starts_with("refused: ")
+}
+
+test "a label is found in a name only as whole words, and once it has been moved" {
+  so_far = "[admit: Zoe Acuerdo 5] [motion: Acuerdo 5, ordinary, «No.»] [withdraw]"
+  name = each("Acuerdo 51", "Desacuerdo 5", "5 Acuerdo", "Acuerdo", "byAcuerdo 5")
+  expect summary("{so_far} [admit: {name}]") == "withdrawn No."
+}
+
 // Draws a mark that has `words` among its names, with any punctuation around them.
 fn change_mentioning(words: Str) -> Text {
   marks: List<Text> = [" ", " ", ",", ":", ".", "-", "/", "_", "(", ")", "«", "’", "#", "—", "¿"]
@@ -221,6 +233,10 @@ test "marks that can't be followed are refused" {
     ("[withdraw]", "there is no pending question to withdraw"),
     ("[remove: Ana, Beto, Zoe, Chela, Darío, EVA]", "the last member can't be removed"),
     ("[remove: Ana, by M9]", "there is no motion M9"),
+    (
+      "{fee}[admit: Zoe por m1, by M1]",
+      `the name "Zoe por m1" has the label M1 in it. To name a motion, end with ", by M1"`,
+    ),
     ("[rule: land, tie: none, by M9]", "there is no motion M9"),
     ("{fee}[rule: water, tie: none, by M1]", `the rules have no "kind: water"`),
     ("[resume: M9]", "there is no motion M9"),

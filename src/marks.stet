@@ -3,6 +3,7 @@ import time { Date }
 import unicode
 import ./amendment { Amendment, Change }
 import ./bylaws
+import ./labels { words_of }
 import ./majority { Call, Count, RuleSetting, Side, Tally }
 import ./narrative
 import ./place { Place }
@@ -103,6 +104,7 @@ fn parse_details(keyword: Keyword, details: Str, place: Place) -> Event? {
     :resume => if try items(details) is [label] { :resume(label) } else { none }
     :admit | :remove => {
       (names, label) = try parse_names_and_label(details)
+      for name in names { check_name(keyword, name, place) }
       :revise(if keyword is :admit { :admit(names) } else { :remove(names) }, label)
     }
     :rule => parse_rule(details, place)
@@ -125,10 +127,14 @@ fn parse_names_and_label(details: Str) -> (List<Text>, Text?)? {
   var names = try items(details)
   label = parse_label(try names.last())
   if label is not none { _ = names.pop() }
+  if names.is_empty() { none } else { (names, label) }
+}
 
+fn check_name(keyword: Keyword, name: Str, place: Place) {
   // If a misplaced "by M1" were taken for a name, the roll would change with no vote.
-  has_stray_label = names.any(name => name.words().any(word => word.equals_no_case_ascii("by")))
-  if names.is_empty() or has_stray_label { none } else { (names, label) }
+  if words_of(name).has("by") {
+    fail place.mistake("expected {keyword.form}, but the name \"{name}\" has \"by\" in it")
+  }
 }
 
 fn parse_rule(details: Str, place: Place) -> Event? {

@@ -137,9 +137,8 @@ test "a mark that changed nothing is no change" {
 }
 
 test "a slip in a change puts no motion in doubt" {
-  text = register_of(
-    "{opening} [motion: M1, ordinary, «Sí.»] {carried} [admit: Ana Pérez, by M1] [remove: M1, by M1]"
-  )
+  so_far = "{opening} [admit: M1] [remove: M1] [motion: M1, ordinary, «Sí.»] {carried}"
+  text = register_of("{so_far} [admit: Ana Pérez, by M1] [remove: M1, by M1]")
 
   expect text.contains("M1 is removed, but") and not text.contains("IN DOUBT")
 }
