@@ -1098,6 +1098,69 @@ test "a member may share a motion's label, and any name may have part of one" wi
   })
 }
 
+test "a point before a digit is part of the number" with scenarios {
+  acta = """
+    [meeting: 2027-01-03] [arrive: Ana Pérez, Benito Ruiz, Celia Montes, Rosa Mora]
+    [motion: M1, ordinary, "Recargo de .5% al mes."]
+    [amend: strike "5%" insert "10%"] [vote: 3 for, 0 against, passed] [vote: 3 for, 0 against, passed]
+    [motion: M2, ordinary, "Cobrar el recargo. 5% irá al pozo."]
+    [amend: strike ".5%" insert "1%"] [vote: 3 for, 0 against, passed] [vote: 3 for, 0 against, passed]
+    [motion: M3, ordinary, "Recargo de .5% y multa de 5%."]
+    [amend: strike "5%" insert "10%"] [vote: 3 for, 0 against, passed] [vote: 3 for, 0 against, passed]
+    [motion: M4, ordinary, "Cobrar $.50 el kilo."]
+    [amend: strike ".50" insert ".75"] [vote: 3 for, 0 against, passed] [vote: 3 for, 0 against, passed]
+    """
+
+  stdout = """
+    REGISTER OF DECISIONS
+
+    M1 (ordinary): ADOPTED on 2027-01-03, IN DOUBT (see the flags)
+      Wording:  “Recargo de .5% al mes.”
+      2027-01-03 acta.txt:2: moved
+      2027-01-03 acta.txt:3: amendment 1 (strike “5%” and insert “10%”) passed, and doesn't fit the wording, which is unchanged
+          3 for, 0 against, 0 abstaining; 3 of 4 present; needed 2 (more than 1/2 of votes cast)
+      2027-01-03 acta.txt:3: the motion passed
+          3 for, 0 against, 0 abstaining; 3 of 4 present; needed 2 (more than 1/2 of votes cast)
+
+    M2 (ordinary): ADOPTED on 2027-01-03, IN DOUBT (see the flags)
+      Wording:  “Cobrar el recargo. 5% irá al pozo.”
+      2027-01-03 acta.txt:4: moved
+      2027-01-03 acta.txt:5: amendment 1 (strike “.5%” and insert “1%”) passed, and doesn't fit the wording, which is unchanged
+          3 for, 0 against, 0 abstaining; 3 of 4 present; needed 2 (more than 1/2 of votes cast)
+      2027-01-03 acta.txt:5: the motion passed
+          3 for, 0 against, 0 abstaining; 3 of 4 present; needed 2 (more than 1/2 of votes cast)
+
+    M3 (ordinary): ADOPTED on 2027-01-03
+      Wording:  “Recargo de .5% y multa de 10%.”
+      As moved: “Recargo de .5% y multa de 5%.”
+      2027-01-03 acta.txt:6: moved
+      2027-01-03 acta.txt:7: amendment 1 (strike “5%” and insert “10%”) passed
+          3 for, 0 against, 0 abstaining; 3 of 4 present; needed 2 (more than 1/2 of votes cast)
+      2027-01-03 acta.txt:7: the motion passed
+          3 for, 0 against, 0 abstaining; 3 of 4 present; needed 2 (more than 1/2 of votes cast)
+
+    M4 (ordinary): ADOPTED on 2027-01-03
+      Wording:  “Cobrar $.75 el kilo.”
+      As moved: “Cobrar $.50 el kilo.”
+      2027-01-03 acta.txt:8: moved
+      2027-01-03 acta.txt:9: amendment 1 (strike “.50” and insert “.75”) passed
+          3 for, 0 against, 0 abstaining; 3 of 4 present; needed 2 (more than 1/2 of votes cast)
+      2027-01-03 acta.txt:9: the motion passed
+          3 for, 0 against, 0 abstaining; 3 of 4 present; needed 2 (more than 1/2 of votes cast)
+
+    FLAGS
+
+    acta.txt:3: amendment 1 of M1: the words that it names aren't in the wording beneath it
+    acta.txt:5: amendment 1 of M2: the words that it names aren't in the wording beneath it
+
+    """
+
+  with_tool(() => {
+    expect run_with_rules(unanimity_rules, [("acta.txt", acta)])
+      == CommandResult { exit_code: 1, stdout }
+  })
+}
+
 test "a refused file gives its place, and no register" with scenarios {
   with_tool(() => {
     expect run_command("rules.txt febrero.txt") == refusal("febrero.txt:5: there is no motion M2")
