@@ -119,6 +119,15 @@ fn Wording.joins_at(self, at: Int) -> Bool {
     and not @layouts[at].has_space_before
 }
 
+fn Wording.is_number_at(self, at: Int) -> Bool {
+  0 <= at < @words.size and @words[at].bytes.first()?.is_digit() == true
+}
+
+// Says that word `at` is a point that belongs to the digits after it, as in .5.
+fn Wording.is_point_at(self, at: Int) -> Bool {
+  @leads_at(at) and @words[at] == "." and @is_number_at(at + 1)
+}
+
 // Why a phrase doesn't pick out one place.
 pub type Misfit = missing | ambiguous
 
@@ -132,7 +141,12 @@ pub spec fn is_at(wording: Wording, phrase: Wording, at: Int) -> Bool {
   length > 0
     and 0 <= at <= wording.words.size - length
     and (every offset, word in phrase.words { is_same_word(wording.words[at + offset], word) })
-    and every offset in -1..length + 1 { wording.joins_at(at + offset) == phrase.joins_at(offset) }
+    and (every offset in -1..length + 1 {
+      wording.joins_at(at + offset) == phrase.joins_at(offset)
+    })
+    and every offset in -1..length {
+      wording.is_point_at(at + offset) == phrase.is_point_at(offset)
+    }
 }
 
 pub spec fn is_only_at(wording: Wording, phrase: Wording, at: Int) -> Bool {
@@ -179,6 +193,11 @@ pub fn Wording.locate(self, phrase: Wording) -> Size {
   claim if succeeds { is_only_at(self, phrase, result) }
   claim if fails {
     every at in 0..@words.size { not is_only_at(self, phrase, at) }
+  }
+
+  // It neither begins nor ends between a number's point and its digits.
+  claim if succeeds {
+    not @is_point_at(result - 1) and not @is_point_at(result + phrase.words.size - 1)
   }
 
   length = phrase.words.size

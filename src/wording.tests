@@ -1,3 +1,5 @@
+import sim
+
 fn replaced(text: Str, phrase: Str, new: Str) -> Text {
   wording = Wording(text)
   struck = Wording(phrase)
@@ -78,4 +80,22 @@ test "each opening mark sticks to the next word, and each closing mark to the la
 test "any text reads back as it was written, apart from its spaces" (text: Text) {
   composed = unicode.nfc(text)
   expect Wording(text).text() == unicode.words(composed).join(" ")
+}
+
+// Draws text with points and digits in any spacing.
+fn figures(most: Int) -> Text {
+  pieces: List<Text> = [".", ".", "5", "5", " ", " ", "%", "$", "a", ")"]
+  List.filled_by(1 + Sim.below(most), _ => sim.one_of(pieces)).join("")
+}
+
+// Writes each ".5" as one character, and drops the spaces.
+fn with_whole_points(text: Str) -> Text { text.replace(".5", "#").replace(" ", "") }
+
+test "a point and its digits are found together or not at all" (_round: u16) {
+  middle = figures(3)
+  text = figures(3) + middle + figures(3)
+  phrase = sim.one_of([copy middle, middle.replace(" ", ""), middle.replace(".", ". ")])
+  marked = replaced(text, phrase, "@") catch _ { return }
+  expect with_whole_points(marked).replace("@", with_whole_points(phrase))
+    == with_whole_points(text)
 }
