@@ -25,6 +25,7 @@
     written among the names.
 13. A unanimous vote closes just the pending question.
 14. Minutes that have only counted votes give the same register as before there were unanimous ones.
+15. An amendment never finds its words in part of a number that begins with a point.
 
 ## Other rules that a user would notice
 - The count stands over the recorded outcome, and a void vote passes nothing. But a postponement is

@@ -44,6 +44,10 @@ test "an amendment doesn't run its words into a neighbor that it didn't name" {
   expect amended("de $100-$200", :replace(Wording("$200")), "300") == "de $100-300"
 }
 
+test "an amendment doesn't turn a full stop into a decimal point" {
+  expect amended("Dar 10%. (a)5 ha", :strike, "(a)") == "Dar 10%. 5 ha"
+}
+
 test "an insertion may complete the number or the word that it follows, but not mix the two" {
   expect amended("Pagar $500.", :insert_after(Wording("500")), ",000") == "Pagar $500,000."
   expect amended("en ejido hoy", :insert_after(Wording("ejido")), ".mx") == "en ejido.mx hoy"

@@ -1,6 +1,7 @@
 // The text of a question, as a list of words. Each punctuation mark is a word of its own, even the
 // comma of "1,500", where it joins its neighbors. A phrase never parts words that are joined, so
-// "500" isn't found there. Joins aren't stored, since an amendment can make a new one.
+// "500" isn't found there, nor "5" in ".5". Joins aren't stored, since an amendment can make a new
+// one.
 import unicode
 
 pub type Wording { pub readonly words: List<Text>, layouts: List<Layout> }
@@ -185,6 +186,10 @@ fn Wording.has_at(self, phrase: Wording, at: Size) -> Bool {
     if @joins_at(at + offset) != phrase.joins_at(offset) { return false }
   }
 
+  for offset in -1..phrase.words.size {
+    if @is_point_at(at + offset) != phrase.is_point_at(offset) { return false }
+  }
+
   true
 }
 
@@ -232,7 +237,7 @@ spec fn has_space_at(wording: Wording, at: Int) -> Bool {
 
 // Says that no mark joins word `at` to the word before it.
 spec fn is_parted_at(wording: Wording, at: Int) -> Bool {
-  not wording.joins_at(at - 1) and not wording.joins_at(at)
+  not wording.joins_at(at - 1) and not wording.joins_at(at) and not wording.is_point_at(at - 1)
 }
 
 // Puts `new` in place of the words in `start..end`. Only the spaces at the seams may change. Words
@@ -279,6 +284,7 @@ pub fn Wording.spliced(
     is_insertion = start == end and not new.words.is_empty()
     were_apart = is_insertion or @layouts.get(old_seam)?.has_space_before == true
     runs_together = spliced.joins_at(seam - 1)
+      or spliced.is_point_at(seam - 1)
       or (spliced.leads_at(seam) and spliced.layouts[seam - 1].shape is not :opening)
     completes = may_complete and seam == start and spliced.joins_alike_at(seam)
     if were_apart and runs_together and not completes {
