@@ -1161,6 +1161,68 @@ test "a point before a digit is part of the number" with scenarios {
   })
 }
 
+test "a replacement doesn't run into the number before it" with scenarios {
+  acta = """
+    [meeting: 2027-01-03] [arrive: Ana Pérez, Benito Ruiz, Celia Montes, Rosa Mora]
+    [motion: M1, ordinary, "Cobrar desde 2027, sin recargo."]
+    [amend: strike ", sin recargo" insert ".5% de recargo"] [vote: 3 for, 0 against, passed] [vote: 3 for, 0 against, passed]
+    [motion: M2, ordinary, "Cuota: 5%."]
+    [amend: strike ": 5%" insert ".5%"] [vote: 3 for, 0 against, passed] [vote: 3 for, 0 against, passed]
+    [motion: M3, ordinary, "Cobrar desde 2027, sin recargo."]
+    [amend: strike ", sin recargo" insert "; con recargo"] [vote: 3 for, 0 against, passed] [vote: 3 for, 0 against, passed]
+    [motion: M4, ordinary, "Pagar $500."]
+    [amend: insert ".50" after "500"] [vote: 3 for, 0 against, passed] [vote: 3 for, 0 against, passed]
+    """
+
+  stdout = """
+    REGISTER OF DECISIONS
+
+    M1 (ordinary): ADOPTED on 2027-01-03
+      Wording:  “Cobrar desde 2027 .5% de recargo.”
+      As moved: “Cobrar desde 2027, sin recargo.”
+      2027-01-03 acta.txt:2: moved
+      2027-01-03 acta.txt:3: amendment 1 (strike “, sin recargo” and insert “.5% de recargo”) passed
+          3 for, 0 against, 0 abstaining; 3 of 4 present; needed 2 (more than 1/2 of votes cast)
+      2027-01-03 acta.txt:3: the motion passed
+          3 for, 0 against, 0 abstaining; 3 of 4 present; needed 2 (more than 1/2 of votes cast)
+
+    M2 (ordinary): ADOPTED on 2027-01-03
+      Wording:  “Cuota .5%.”
+      As moved: “Cuota: 5%.”
+      2027-01-03 acta.txt:4: moved
+      2027-01-03 acta.txt:5: amendment 1 (strike “: 5%” and insert “.5%”) passed
+          3 for, 0 against, 0 abstaining; 3 of 4 present; needed 2 (more than 1/2 of votes cast)
+      2027-01-03 acta.txt:5: the motion passed
+          3 for, 0 against, 0 abstaining; 3 of 4 present; needed 2 (more than 1/2 of votes cast)
+
+    M3 (ordinary): ADOPTED on 2027-01-03
+      Wording:  “Cobrar desde 2027; con recargo.”
+      As moved: “Cobrar desde 2027, sin recargo.”
+      2027-01-03 acta.txt:6: moved
+      2027-01-03 acta.txt:7: amendment 1 (strike “, sin recargo” and insert “; con recargo”) passed
+          3 for, 0 against, 0 abstaining; 3 of 4 present; needed 2 (more than 1/2 of votes cast)
+      2027-01-03 acta.txt:7: the motion passed
+          3 for, 0 against, 0 abstaining; 3 of 4 present; needed 2 (more than 1/2 of votes cast)
+
+    M4 (ordinary): ADOPTED on 2027-01-03
+      Wording:  “Pagar $500.50.”
+      As moved: “Pagar $500.”
+      2027-01-03 acta.txt:8: moved
+      2027-01-03 acta.txt:9: amendment 1 (insert “.50” after “500”) passed
+          3 for, 0 against, 0 abstaining; 3 of 4 present; needed 2 (more than 1/2 of votes cast)
+      2027-01-03 acta.txt:9: the motion passed
+          3 for, 0 against, 0 abstaining; 3 of 4 present; needed 2 (more than 1/2 of votes cast)
+
+    No flags.
+
+    """
+
+  with_tool(() => {
+    expect run_with_rules(unanimity_rules, [("acta.txt", acta)])
+      == CommandResult { exit_code: 0, stdout }
+  })
+}
+
 test "a refused file gives its place, and no register" with scenarios {
   with_tool(() => {
     expect run_command("rules.txt febrero.txt") == refusal("febrero.txt:5: there is no motion M2")
