@@ -185,6 +185,18 @@ test "an amendment leaves whole the words beyond a space" (is_on_the_left: Bool,
   expect Wording(amended(beneath, change, own)).locate(Wording(kept)) succeeds
 }
 
+test "striking a space with other words leaves whole the words on both sides" (_round: u16) {
+  (left, right) = ("first {jumble(3).text()}", "{jumble(3).text()} last")
+  named =
+    sim.one_of(["(", ", ", ";y", ". "]) + sim.one_of([" ", " z "]) + sim.one_of([")", "z%", ";"])
+  beneath = left + named + right
+  own = sim.one_of(["", jumble(3).text(), jumble(3).text()])
+  wording = Wording(amended(beneath, :replace(Wording(named)), own)) catch _ { return }
+  for kept in [Wording(left), Wording(right)] {
+    if place_of(Wording(beneath), kept) != "missing" { expect wording.locate(kept) succeeds }
+  }
+}
+
 // Draws things that a typist would put a space between.
 fn spaced_items(fewest: Int) -> List<Text> {
   items: List<Text> = [

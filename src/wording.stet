@@ -257,13 +257,15 @@ pub fn Wording.spliced(
       and (at == start or at == start + new.words.size or result.layouts[at] == was)
   }
 
-  // No mark joins across a seam that is new or had a space, except where `new` may finish a word.
+  // No mark joins across a seam that is new, or had a space at it or among the struck words, except
+  // where `new` may finish a word.
   spec is_inserted = start == end and not new.words.is_empty()
-  claim if (is_inserted or has_space_at(self, start)) and not may_complete {
+  spec strikes_a_space = any at in start + 1..end { has_space_at(self, at) }
+  claim if (is_inserted or strikes_a_space or has_space_at(self, start)) and not may_complete {
     is_parted_at(result, start)
   }
 
-  claim if (is_inserted or has_space_at(self, end))
+  claim if (is_inserted or strikes_a_space or has_space_at(self, end))
       and not (may_complete and new.words.is_empty()) {
     is_parted_at(result, start + new.words.size)
   }
