@@ -1,10 +1,10 @@
 # Notes
 
 ## Open questions
-- **Should a unanimous vote pass where the same count wouldn't?** The ticket says that it passes
-  "whatever its kind", but rules 3, 5 and 11 test every vote against its kind's rule, and they are
-  kept. So it is void with no quorum, and it fails if the room is empty, or if those present are
-  short of a majority of `all members`, as 3 of 5 are of 2/3. Each of those is flagged.
+- **Should a replacement be kept from the number before it when the only space comes after the
+  struck words?** Changing just "," to ".5%" in "desde 2027, sin recargo" gives "desde 2027.5% sin
+  recargo", with no flag. No space parted "2027" from what was struck, so this is taken as the
+  reviews' question 8, which is settled as built.
 
 ## Rules that must always hold
 1. Only an amendment that passed changes the wording beneath it.
@@ -26,13 +26,16 @@
 13. A unanimous vote closes just the pending question.
 14. Minutes that have only counted votes give the same register as before there were unanimous ones.
 15. An amendment never finds its words in part of a number that begins with a point.
+16. Words that a space parted never become one, except where `insert … after` completes the word
+    that it names.
 
 ## Other rules that a user would notice
 - The count stands over the recorded outcome, and a void vote passes nothing. But a postponement is
   followed as it was recorded, even on a void vote, and is flagged all the same.
 - A unanimous vote is the count of all the members present on one side, with that count's outcome
-  and flags. So one against is void with no quorum too. If one falls short of its majority, the flag
-  says what was needed, though the vote's own line doesn't.
+  and flags. So it needs a quorum, a member in the room and its kind's majority, and one against is
+  void with no quorum too. If one falls short of its majority, the flag says what was needed, though
+  the vote's own line doesn't.
 - The marks and the register are in English. The narrative, the names, the kinds of question and the
   wording can be in any language.
 - The rules file says how things stood at first. `admit`, `remove` and `rule` marks change that from
@@ -75,8 +78,10 @@
 - An inserted apostrophe attaches to the word before it, so "'an" after "K" gives "K'an", unless a
   later one closes it as a quotation, as in "'La Loma'".
 - An amendment doesn't join words that were apart, so changing "5" to ".5" in "2027 5%" gives
-  "2027 .5%". Only `insert … after` may complete what it names, digits with digits (".50" after
-  "500") or letters with letters.
+  "2027 .5%". A space among the struck words counts at both of their ends. `insert … after` may
+  complete what it names, digits with digits (".50" after "500") or letters with letters.
+- Where no space was at that end of the struck words or among them, words may join: striking "(sur)"
+  from "12(sur),140" gives "12,140".
 - A space or `–` parts a number, and an insertion isn't attached by its slash or hyphen.
 - Amendments may be stacked to any depth, and may strike all the words beneath them.
 - A motion is ADOPTED, REJECTED, VOID, WITHDRAWN, POSTPONED, UNFINISHED (a later meeting opened while

@@ -44,6 +44,15 @@ test "an amendment doesn't run its words into a neighbor that it didn't name" {
   expect amended("de $100-$200", :replace(Wording("$200")), "300") == "de $100-300"
 }
 
+test "a space among the struck words parts what would join, and nothing else" {
+  expect amended("Lotes 5; 100.", :replace(Wording("; 100")), ",100") == "Lotes 5 ,100."
+  expect amended("Dar 5%, o más", :replace(Wording(", o más")), ".5%") == "Dar 5% .5%"
+  expect amended("lotes 12 (sur),140", :replace(Wording("12 (sur)")), "13") == "lotes 13 ,140"
+  expect amended("lotes 12(al sur),140", :strike, "(al sur)") == "lotes 12 ,140"
+  expect amended("lotes 12(sur),140", :strike, "(sur)") == "lotes 12,140"
+  expect amended("Dar el 5%/mes", :replace(Wording("el 5%")), "un 6%") == "Dar un 6%/mes"
+}
+
 test "an amendment doesn't turn a full stop into a decimal point" {
   expect amended("Dar 10%. (a)5 ha", :strike, "(a)") == "Dar 10%. 5 ha"
 }

@@ -281,13 +281,21 @@ pub fn Wording.spliced(
   }
 
   var spliced = Wording { words, layouts }
+  is_insertion = start == end and not new.words.is_empty()
+  has_inner_space = start < end and @layouts[start + 1..end].any(layout => layout.has_space_before)
   for (seam, old_seam) in seams {
     if not (0 < seam < spliced.words.size) { continue }
-    is_insertion = start == end and not new.words.is_empty()
-    were_apart = is_insertion or @layouts.get(old_seam)?.has_space_before == true
-    runs_together = spliced.joins_at(seam - 1)
+    was_touching = not is_insertion and @layouts.get(old_seam)?.has_space_before != true
+    were_apart = has_inner_space or not was_touching
+
+    // A mark that already hung there, like the slash of "5%/mes", stays unless it now joins words.
+    is_newly_hung = spliced.leads_at(seam)
+      and spliced.layouts[seam - 1].shape is not :opening
+      and not (was_touching and @leads_at(old_seam))
+    runs_together = is_newly_hung
+      or spliced.joins_at(seam)
+      or spliced.joins_at(seam - 1)
       or spliced.is_point_at(seam - 1)
-      or (spliced.leads_at(seam) and spliced.layouts[seam - 1].shape is not :opening)
     completes = may_complete and seam == start and spliced.joins_alike_at(seam)
     if were_apart and runs_together and not completes {
       spliced.layouts[seam].has_space_before = true
