@@ -242,3 +242,65 @@ test "an amendment of whole items reads as if the result had been typed" (_round
   expect amended(beneath, change, (if change is :strike { named } else { own }).join(" "))
     == "{opening}{(before + middle + after).join(" ")}{closing}"
 }
+
+fn items_with_signs(fewest: Int) -> List<Text> {
+  items: List<Text> = ["a", "5", ".5", "$", "$", "%", "%", "$5", "5$", "5%", "(a)"]
+  List.filled_by(fewest + Sim.below(3), _ => sim.one_of(items))
+}
+
+fn begins_with_number(item: Str) -> Bool { item.starts_with("5") or item.starts_with(".5") }
+
+// The wording goes through several amendments, since one may leave a sign alone for the next.
+test "a sign is attached only to its own word, or to a number that it's inserted at" (_round: u16) {
+  var items = items_with_signs(0)
+  for name in ["x", "y", "z"] {
+    items.insert(
+      Sim.below(items.size + 1),
+      sim.one_of([copy name, "${name}", "{name}%", "{name}$"]),
+    )
+  }
+
+  var wording = Wording(items.join(" "))
+  for name in ["x", "y", "z"] {
+    at = items.find_where(item => item.contains(name)) else panic("no other amendment names it")
+    (item, own) = (Wording(items[at]), items_with_signs(1))
+    var amendment = Amendment { change: :replace(item), wording: Wording(own.join(" ")) }
+    var new = own, start = at, end = at + 1
+    match Sim.below(4) {
+      0 => {}
+      1 => {
+        amendment = Amendment { change: :strike, wording: Wording(name) }
+        new = if items[at] == name { [] } else { [items[at].replace(name, "")] }
+      }
+      2 => {
+        amendment.change = :insert_before(item)
+        end = at
+      }
+      else => {
+        amendment.change = :insert_after(item)
+        start = at + 1
+      }
+    }
+
+    // A $ that is inserted along with a number before it, as in "500 $", belongs to that one.
+    if start == end {
+      is_taken = new.size > 1 and new[new.size - 2].ends_with("5")
+      if new[0] == "%" and start > 0 and items[start - 1].ends_with("5") {
+        start -= 1
+        new[0] = items[start] + "%"
+      }
+
+      if new[new.size - 1] == "$"
+          and not is_taken
+          and end < items.size
+          and begins_with_number(items[end]) {
+        new[new.size - 1] = "$" + items[end]
+        end += 1
+      }
+    }
+
+    items = items[..start] + new + items[end..]
+    wording = amendment.applied_to(wording)
+    expect wording.text() == items.join(" ")
+  }
+}

@@ -124,7 +124,7 @@ fn letters(most: Int) -> Text {
       if Sim.below(2) == 0 {
         pick(["a", "b"])
       } else {
-        pick(["A", "1", "5", "n", ",", ".", "?", "$", "!"])
+        pick(["A", "1", "5", "n", ",", ".", "?", "$", "S", "!"])
       }
     )
   }
@@ -133,7 +133,7 @@ fn letters(most: Int) -> Text {
 }
 
 // Spaces the words as a typist would. The number "1,5" is one word, though 1, 5 and the comma are
-// too.
+// too. An S is a $ with a space after it.
 fn spelled(letters: Str) -> Text {
   var text = "", follows_opening = true
   for letter in letters.chars {
@@ -141,6 +141,7 @@ fn spelled(letters: Str) -> Text {
     text.add(match letter {
       'n' => "1,5"
       '!' => "¿"
+      'S' => "$"
       else => "{letter}"
     })
 
@@ -159,14 +160,66 @@ fn phrase_for(beneath: Str) -> Text {
 
 fn quoted(letters: Str) -> Text { "“{spelled(letters)}”" }
 
+type Role = word | opening | closing | lone_sign
+
+// A $ opens the word right after it, and is otherwise alone.
+fn roles(letters: Str) -> List<Role> {
+  List.filled_by(letters.size, at => match (letters[at], letters.get(at + 1)) {
+    ('$', some('a' | 'b' | 'A' | '1' | '5' | 'n')) | ('!', _) => Role.opening
+    ('$' | 'S', _) => Role.lone_sign
+    (',' | '.' | '?', _) => Role.closing
+    else => Role.word
+  })
+}
+
+fn is_sign(letter: u8?) -> Bool { letter is some('$' | 'S') }
+fn is_number(letter: u8?) -> Bool { letter is some('1' | '5' | 'n') }
+
+// Puts `own` in place of `start..end`, and settles whether a space follows a $ at either seam.
+fn spliced(beneath: Str, start: Size, end: Size, own: Str, verb: Str) -> Text {
+  was = roles(beneath)
+  var now = was[..start] + roles(own) + was[end..]
+  last = start + own.size - 1
+  if own.is_empty() {
+    if is_sign(beneath.get(last)) and was[start..end].has(:word) { now[last] = :lone_sign }
+  } else if now[last] is :lone_sign {
+    named = if verb == "after" { beneath.get(start - 1) } else { none }
+    is_taken = is_number(own.get(own.size - 2) else named)
+    is_attached = if start == end {
+      is_number(beneath.get(end)) and not is_taken
+    } else {
+      is_sign(beneath[end - 1]) and was[end - 1] is :opening
+    }
+
+    if is_attached { now[last] = :opening }
+  }
+
+  var letters = beneath.bytes[..start] + own.bytes + beneath.bytes[end..]
+  for (seam, old_seam) in [(start, start), (start + own.size, end)] {
+    if not is_sign(letters.get(seam - 1)) or seam == letters.size { continue }
+    is_as_typed = now.get(seam - 1) == was.get(old_seam - 1) and now.get(seam) == was.get(old_seam)
+    sticks = now[seam - 1] is :opening or (is_as_typed and beneath[old_seam - 1] == '$')
+    letters[seam - 1] = if sticks { '$' } else { 'S' }
+  }
+
+  letters.into_text() else panic("the letters are ASCII")
+}
+
 // Returns the amended letters, or none and why.
 fn amended(beneath: Str, layer: Layer) -> (Text?, Str) {
-  if layer.verb == "add" { return ("{beneath}{layer.own}", "") }
+  if layer.verb == "add" {
+    return (spliced(beneath, beneath.size, beneath.size, layer.own, "add"), "")
+  }
+
   if layer.verb == "substitute" { return (layer.own, "") }
-  named = if layer.verb == "strike" { layer.own } else { layer.named }
-  var places = 0
+  named = (if layer.verb == "strike" { layer.own } else { layer.named }).replace("S", "$")
+  searched = beneath.replace("S", "$")
+  var places = 0, start = 0
   for at in 0..beneath.size {
-    if beneath.bytes[at..].starts_with(named) { places += 1 }
+    if searched.bytes[at..].starts_with(named) {
+      places += 1
+      start = at
+    }
   }
 
   if places == 0 or named.is_empty() { return (none, "aren't in the wording beneath it") }
@@ -174,14 +227,15 @@ fn amended(beneath: Str, layer: Layer) -> (Text?, Str) {
     return (none, "are in more than one place, so quote more of them")
   }
 
-  new = match layer.verb {
-    "strike" => ""
-    "replace" => "{layer.own}"
-    "after" => "{named}{layer.own}"
-    else => "{layer.own}{named}"
+  end = start + named.size
+  (from, to, own) = match layer.verb {
+    "strike" => (start, end, "")
+    "replace" => (start, end, "{layer.own}")
+    "after" => (end, end, "{layer.own}")
+    else => (start, start, "{layer.own}")
   }
 
-  (beneath.replace(named, new), "")
+  (spliced(beneath, from, to, own, layer.verb), "")
 }
 
 // Gives the amendment as both the minutes and the register word it.
@@ -553,7 +607,10 @@ fn Model.register(self) -> Text {
     doubt = if item.is_in_doubt or is_hanging { ", IN DOUBT (see the flags)" } else { "" }
     lines.push("M{at} ({item.kind.name}): {item.status.upper_ascii()} on {date}{doubt}")
     lines.push("  Wording:  {quoted(item.layers[0].own)}")
-    if item.layers[0].own != item.as_moved { lines.push("  As moved: {quoted(item.as_moved)}") }
+    if spelled(item.layers[0].own) != spelled(item.as_moved) {
+      lines.push("  As moved: {quoted(item.as_moved)}")
+    }
+
     for level in 1..item.layers.size { lines.push("  Waiting:  {item.amendment(level)}") }
     if item.is_postponing { lines.push("  Waiting:  the postponement") }
     for entry in item.history { lines.push("  {entry}") }

@@ -73,8 +73,15 @@ test "the spaces at a seam follow the punctuation" {
 }
 
 test "each opening mark sticks to the next word, and each closing mark to the last" {
-  for mark in "([¿¡«“‘$".chars { expect replaced("a b c", "b", "{mark}") == "a {mark}c" }
-  for mark in ")]?!»”’%.,;:…".chars { expect replaced("a b c", "b", "{mark}") == "a{mark} c" }
+  for mark in "([¿¡«“‘".chars { expect replaced("a b c", "b", "{mark}") == "a {mark}c" }
+  for mark in ")]?!»”’.,;:…".chars { expect replaced("a b c", "b", "{mark}") == "a{mark} c" }
+}
+
+test "a sign that is attached to no word is spaced like a word" {
+  sign = each("$", "%", "+")
+  expect replaced("a b c", "b", sign) == "a {sign} c"
+  expect replaced("1 b 2", "b", sign) == "1 {sign} 2"
+  expect replaced("a (b).", "b", sign) == "a ({sign})."
 }
 
 test "any text reads back as it was written, apart from its spaces" (text: Text) {
