@@ -71,6 +71,10 @@
 - In a wording, each run of spaces and line breaks becomes one space, and accents are composed
   (NFC). Where an amendment joins words, the space between them follows the punctuation.
   A sign that is attached to no word, as in "+ IVA", is spaced like a word.
+- A `$` or `%` is attached only to a word or a number that it touches, so the `$` of "500 $/ha" is
+  alone. A lone one that replaces an attached `$` or `%` is attached in its place.
+- An inserted `$` attaches to a number after it whether the mark says `before` or `after`, unless it
+  follows a number that the amendment quotes: "$" after "500" in "500 2 veces" gives "500 $ 2 veces".
 - `. , : / - ' ’ ´` between two letters or digits are part of the word, so "500" isn't found in
   "1,500". That holds too where an amendment brought them together.
 - The three apostrophes are spaced alike at an amendment's seams. One that stands alone sticks to

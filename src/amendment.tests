@@ -97,6 +97,28 @@ test "a sign keeps its spaces, whatever punctuation is near" {
   expect amended("Pagar 500$.", :insert_after(Wording("500$")), "netos") == "Pagar 500$ netos."
 }
 
+test "a sign stays with its word, and with no other" {
+  expect amended("Dar 5% anual", :replace(Wording("% anual")), "% al mes") == "Dar 5% al mes"
+  expect amended("Pagar $500", :replace(Wording("Pagar $")), "Dar $") == "Dar $500"
+  expect amended("a 500 $/ha 2 años", :strike, "/ha") == "a 500 $ 2 años"
+  expect amended("a 500 $/ha", :replace(Wording("/ha")), "2 veces") == "a 500 $ 2 veces"
+  expect amended("a 500 $/ha", :replace(Wording("/ha")), "/m2") == "a 500 $/m2"
+  expect amended("en 2027 5% más", :strike, "5") == "en 2027 % más"
+  expect amended("Dar $-5 2 veces", :strike, "5") == "Dar $- 2 veces"
+  expect amended("Dar $-5", :strike, "-") == "Dar $5"
+  expect amended("Pagar 500 $", :add, "2 veces") == "Pagar 500 $ 2 veces"
+}
+
+test "an inserted sign attaches to a number, unless it is a $ that follows one that is quoted" {
+  expect amended("en 2027 500 netos", :insert_before(Wording("500")), "$") == "en 2027 $500 netos"
+  expect amended("Pagar 500", :insert_after(Wording("Pagar")), "hasta $") == "Pagar hasta $500"
+  expect amended("Pagar 500 2 veces", :insert_after(Wording("500")), "$") == "Pagar 500 $ 2 veces"
+  expect amended("Pagar 2 veces", :insert_before(Wording("2")), "500 $") == "Pagar 500 $ 2 veces"
+  expect amended("de 100–200", :insert_before(Wording("200")), "$") == "de 100–$200"
+  expect amended("Dar 10.", :insert_after(Wording("10")), "%/mes") == "Dar 10%/mes."
+  expect amended("Dar 10 partes", :replace(Wording("partes")), "%") == "Dar 10 %"
+}
+
 test "an amendment may have lost all of its own words" {
   expect amended(motion, :replace(Wording("viejo")), "") == "Reparar el camino."
   expect amended(motion, each(Change.add, :insert_after(Wording("el"))), "") == motion

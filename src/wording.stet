@@ -19,16 +19,23 @@ type Shape = plain | opening | closing | free | loose
 // it's attached to. All apostrophes are shaped alike, since their spacing decides which words they
 // join.
 table shape_of_mark(mark: Char, follows_word: Bool, precedes_word: Bool) -> Shape {
-  '$'                             | true                   | false => :closing
-  '(' or '[' or '¿' or '¡' or '«' or '“' or '‘' or '$' | _ | _     => :opening
-  ')' or ']' or '?' or '!' or '»' or '”' or '%' | _        | _     => :closing
-  '.' or ',' or ';' or ':' or '…' | _                      | _     => :closing
-  _                               | false                  | true  => :opening
-  _                               | true                   | false => :closing
-  '\'' or '’' or '´'              | false                  | false => :closing
-  '"'                             | false                  | false => :loose
-  _                               | false                  | false => :free
-  _                               | true                   | true  => :loose
+  '$' or '%'                             | _        | _     => :free  // See `shape_at`.
+  '(' or '[' or '¿' or '¡' or '«' or '“' or '‘' | _ | _     => :opening
+  ')' or ']' or '?' or '!' or '»' or '”' | _        | _     => :closing
+  '.' or ',' or ';' or ':' or '…'        | _        | _     => :closing
+  _                                      | false    | true  => :opening
+  _                                      | true     | false => :closing
+  '\'' or '’' or '´'                     | false    | false => :closing
+  '"'                                    | false    | false => :loose
+  _                                      | false    | false => :free
+  _                                      | true     | true  => :loose
+}
+
+table shape_of_sign(sign: Str, follows_word: Bool, precedes_word: Bool) -> Shape {
+  "%" | true  | _     => :closing
+  _   | _     | true  => :opening
+  _   | true  | false => :closing
+  _   | false | false => :free
 }
 
 fn is_plain(c: Char) -> Bool { not unicode.is_punctuation_or_symbol(c) }
@@ -127,6 +134,31 @@ fn Wording.is_number_at(self, at: Int) -> Bool {
 // Says that word `at` is a point that belongs to the digits after it, as in .5.
 fn Wording.is_point_at(self, at: Int) -> Bool {
   @leads_at(at) and @words[at] == "." and @is_number_at(at + 1)
+}
+
+// Says that a number begins at word `at`, as 5, .5 and -5 do.
+fn Wording.begins_number_at(self, at: Int) -> Bool {
+  @is_number_at(at) or (@leads_at(at) and @words[at] is "." | "-" and @is_number_at(at + 1))
+}
+
+fn Wording.is_sign_at(self, at: Int) -> Bool { @words.get(at) is some("$" | "%") }
+
+// A $ or % faces the word that it touches. Like a join, that isn't stored, since an amendment can
+// take the word away or give it one.
+fn Wording.shape_at(self, at: Size) -> Shape {
+  require at < @words.size
+
+  if not @is_sign_at(at) { return @layouts[at].shape }
+  follows_word = at > 0 and not @layouts[at].has_space_before and @layouts[at - 1].shape is :plain
+  precedes_word = @layouts.get(at + 1) is some(next)
+    and not next.has_space_before
+    and (next.shape is :plain or @begins_number_at(at + 1))
+  shape_of_sign(@words[at], follows_word, precedes_word)
+}
+
+// Says that word `at` is a sign that is attached to a word, and has this shape.
+fn Wording.is_sign_facing(self, at: Int, shape: Shape) -> Bool {
+  0 <= at < @words.size and @is_sign_at(at) and @shape_at(at) == shape
 }
 
 // Why a phrase doesn't pick out one place.
@@ -240,6 +272,59 @@ spec fn is_parted_at(wording: Wording, at: Int) -> Bool {
   not wording.joins_at(at - 1) and not wording.joins_at(at) and not wording.is_point_at(at - 1)
 }
 
+// `new` as it goes in place of the words in `start..end`, before the seams are spaced.
+data Splice { beneath: read Wording, start: Size, end: Size, new: read Wording, may_complete: Bool }
+  where start <= end <= beneath.words.size
+
+// Gives the shape that word `at` of the result is spaced by.
+fn Splice.shape_at(self, at: Size) -> Shape {
+  require at < @start + @new.words.size + @beneath.words.size - @end
+
+  if @start <= at < @start + @new.words.size { return @shape_of_new(at - @start) }
+  kept = if at < @start { at } else { @end + (at - @start - @new.words.size) }
+  if @has_lost_its_word(kept) { :free } else { @beneath.shape_at(kept) }
+}
+
+// Says that word `at` is a sign, or the - of "$-5", whose word is struck with nothing in its place.
+fn Splice.has_lost_its_word(self, at: Size) -> Bool {
+  if not @new.words.is_empty() { return false }
+  faced_struck_words = if at < @start {
+    @beneath.is_sign_facing(if @beneath.leads_at(at) { at - 1 } else { at }, :opening)
+  } else {
+    @beneath.is_sign_facing(at, :closing)
+  }
+
+  faced_struck_words and @beneath.layouts[@start..@end].any(layout => layout.shape is :plain)
+}
+
+// A lone sign at an end of the new words is attached only if it replaces a sign that was, or if it
+// is a % inserted after a number, or a $ inserted before one.
+fn Splice.shape_of_new(self, at: Size) -> Shape {
+  require at < @new.words.size
+
+  if not @new.is_sign_facing(at, :free) { return @new.shape_at(at) }
+  (sign, is_first, is_last) = (@new.words[at], at == 0, at == @new.words.size - 1)
+  if @start < @end {
+    if is_first and @beneath.is_sign_facing(@start, :closing) { return :closing }
+    if is_last and @beneath.is_sign_facing(@end - 1, :opening) { return :opening }
+    return :free
+  }
+
+  follows_number = if is_first {
+    @beneath.is_number_at(@start - 1)
+  } else {
+    @new.is_number_at(at - 1)
+  }
+
+  if sign == "%" {
+    return if is_first and follows_number { :closing } else { :free }
+  }
+
+  // The $ of "500 $" belongs to that number, if the amendment quotes it.
+  is_taken = follows_number and (@may_complete or not is_first)
+  if is_last and @beneath.begins_number_at(@end) and not is_taken { :opening } else { :free }
+}
+
 // Puts `new` in place of the words in `start..end`. Only the spaces at the seams may change. Words
 // that were apart aren't joined, but if `may_complete`, `new` can finish the word before it, as
 // ".50" does "500".
@@ -273,10 +358,11 @@ pub fn Wording.spliced(
   words = @words[..start] + new.words + @words[end..]
   var layouts = @layouts[..start] + new.layouts + @layouts[end..]
   seams = [(start, start), (start + new.words.size, end)]
+  splice = Splice { beneath: self, start, end, new, may_complete }
   for (seam, old_seam) in seams {
     if 0 < seam < layouts.size {
       layouts[seam].has_space_before =
-        @spacing(layouts[seam - 1].shape, layouts[seam].shape, old_seam)
+        @spacing(splice.shape_at(seam - 1), splice.shape_at(seam), old_seam)
     }
   }
 
@@ -290,7 +376,7 @@ pub fn Wording.spliced(
 
     // A mark that already hung there, like the slash of "5%/mes", stays unless it now joins words.
     is_newly_hung = spliced.leads_at(seam)
-      and spliced.layouts[seam - 1].shape is not :opening
+      and splice.shape_at(seam - 1) is not :opening
       and not (was_touching and @leads_at(old_seam))
     runs_together = is_newly_hung
       or spliced.joins_at(seam)
@@ -310,6 +396,6 @@ pub fn Wording.spliced(
 fn Wording.spacing(self, left: Shape, right: Shape, at: Size) -> Bool {
   if not (0 < at < @layouts.size) { return needs_space(left, right, true) }
   had_space = @layouts[at].has_space_before
-  if left == @layouts[at - 1].shape and right == @layouts[at].shape { return had_space }
+  if left == @shape_at(at - 1) and right == @shape_at(at) { return had_space }
   needs_space(left, right, had_space)
 }
