@@ -1307,6 +1307,31 @@ test "a sign with no word of its own doesn't move to a neighbor" with scenarios 
   })
 }
 
+test "two members on one line of the rules are refused" with scenarios {
+  acta = """
+    [meeting: 2027-01-03] [arrive: Ana Pérez, Benito Ruiz]
+    [motion: M1, ordinary, "Comprar una bomba."] [vote: 2 for, 0 against, passed]
+    """
+
+  run_together = unanimity_rules.replace("Celia Montes\n", "Celia Montes ")
+  with_tool(() => {
+    expect run_with_rules(run_together, [("acta.txt", acta)])
+      == refusal(`rules.txt:3: the name "Celia Montes member: Darío Luna" has a colon in it`)
+  })
+}
+
+test "a second mark isn't admitted as a member" with scenarios {
+  acta = """
+    [meeting: 2027-01-03] [arrive: Ana Pérez, Benito Ruiz, Celia Montes, Rosa Mora]
+    [admit: Rosa Mora, remove: Darío Luna]
+    """
+
+  with_tool(() => {
+    expect run_with_rules(unanimity_rules, [("acta.txt", acta)])
+      == refusal(`acta.txt:2: the name "remove: Darío Luna" has a colon in it`)
+  })
+}
+
 test "a refused file gives its place, and no register" with scenarios {
   with_tool(() => {
     expect run_command("rules.txt febrero.txt") == refusal("febrero.txt:5: there is no motion M2")
