@@ -1,3 +1,5 @@
+import sim
+
 const ejido = """
   # The roll
   member: Ana Pérez
@@ -50,6 +52,18 @@ test "a roll that could be miscounted is refused" {
     == "1: write one name on each line, with no comma in it"
   expect refusal("Ana") == `1: expected a setting and its value, as in "member: Ana Pérez"`
   expect refusal("quorum: none") == `1: expected "member", "guest" or "kind"`
+}
+
+test "no member is lost from the roll when a line break is" (_round: u16) {
+  var lines: List<Text> = ["kind: land", "quorum: none", "majority: at least 1/2 of ballots"]
+  for person in ["member: Ana", "guest: Soto", "Member : Beto", "member:Chela"] {
+    lines.insert(Sim.below(lines.size + 1), person)
+  }
+
+  at = 1 + Sim.below(lines.size - 1)
+  gap = sim.one_of(["", " ", "\t", "; ", "\r", "\u{b}", "\u{2028}"])
+  bylaws = parse("rules", lines[..at].join("\n") + gap + lines[at..].join("\n")) catch _ { return }
+  expect bylaws.roll.names_in_order().sorted() == ["Ana", "Beto", "Chela"]
 }
 
 test "no part of a rule is guessed" {

@@ -144,6 +144,13 @@ test "a mark that isn't in its form is refused" {
     .starts_with("acta:2: expected [{mark.cut(':').0}")
 }
 
+test "no mark that is run into an admission is taken for a name" {
+  (gap, keyword) = (each("", " ", ", ", "; "), each(Keyword.all))
+  expect refusal(
+    "[meeting: 2027-01-10]\n[admit: Ana{gap}{keyword.name}: Beto{each("", ", by M1")}]"
+  ).starts_with("acta:2: ")
+}
+
 test "other slips" {
   expect refusal("[vot: 1 for, 0 against, passed]").starts_with("acta:1: a mark begins with one of")
   expect refusal("[arrive: A\u{1b}na]") == "acta:1: this mark has a control character in it"
