@@ -62,6 +62,8 @@
 - A label names one motion across all the files of a run. A motion's amendments are numbered from 1.
 - Names, labels and kinds are compared without regard to case or spacing, but accents count. A name
   can't have a comma in it, nor a `#` if it is in the rules file.
+- A kind may have a colon in it, but is refused if it has "member:". A removal of a name with a colon
+  is only flagged, as for anyone who isn't a member.
 - A proxy is marked as the arrival of the member whom they stand for.
 - A casting vote for adds one vote to that side, which must then still reach the majority, both of
   the rule's base and of the votes on the two sides. So 2 to 2 and a casting vote is 3 of 5, and

@@ -31,7 +31,7 @@ pub fn parse(file: Str, text: Str) -> Bylaws {
     match setting {
       "member" => _ = people.admit(new_name(people, value, place))
       "guest" => people.add_guest(NameKey(new_name(people, value, place)))
-      "kind" => drafts.push(Draft { place, kind: value })
+      "kind" => drafts.push(Draft { place, kind: new_kind(value, place) })
       else => {
         if drafts.is_empty() { fail place.mistake(`expected "member", "guest" or "kind"`) }
         drafts[drafts.size - 1].set(setting, value.lower_ascii(), place)
@@ -56,13 +56,28 @@ pub fn parse(file: Str, text: Str) -> Bylaws {
   Bylaws { roll: people, rules }
 }
 
+// A colon shows that another line or mark has run into the name.
+pub fn check_has_no_colon(name: Str, place: Place) {
+  if name.has(':') { fail place.mistake("the name \"{name}\" has a colon in it") }
+}
+
 fn new_name(people: Roll, name: Str, place: Place) -> Text {
+  check_has_no_colon(name, place)
   if name.is_empty() or name.has(',') {
     fail place.mistake("write one name on each line, with no comma in it")
   }
 
   if people.lists(NameKey(name)) { fail place.mistake("{name} is listed twice") }
   name
+}
+
+// A kind may have a colon in it, but a member who ran into it would be lost from the roll.
+fn new_kind(kind: Str, place: Place) -> Text {
+  if kind.lower_ascii().replace(" :", ":").contains("member:") {
+    fail place.mistake("the kind \"{kind}\" has a member in it, who needs a line of their own")
+  }
+
+  kind
 }
 
 fn Draft.set(edit self, setting: Str, value: Str, place: Place) {

@@ -54,6 +54,14 @@ test "a roll that could be miscounted is refused" {
   expect refusal("quorum: none") == `1: expected "member", "guest" or "kind"`
 }
 
+test "a colon is refused in a person's name, but not in a comment or a kind" {
+  expect refusal("member: Ana\nguest: Soto guest: Paz")
+    == `2: the name "Soto guest: Paz" has a colon in it`
+  expect refusal(ejido.replace("Uso Común", "land: sale # see: page 2")) == "accepted"
+  expect refusal(ejido.replace("Uso Común", "land member: Eva"))
+    == `6: the kind "land member: Eva" has a member in it, who needs a line of their own`
+}
+
 test "no member is lost from the roll when a line break is" (_round: u16) {
   var lines: List<Text> = ["kind: land", "quorum: none", "majority: at least 1/2 of ballots"]
   for person in ["member: Ana", "guest: Soto", "Member : Beto", "member:Chela"] {

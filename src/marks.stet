@@ -135,6 +135,8 @@ fn check_name(keyword: Keyword, name: Str, place: Place) {
   if words_of(name).has("by") {
     fail place.mistake("expected {keyword.form}, but the name \"{name}\" has \"by\" in it")
   }
+
+  if keyword is :admit { bylaws.check_has_no_colon(name, place) }
 }
 
 fn parse_rule(details: Str, place: Place) -> Event? {
