@@ -74,3 +74,18 @@ sed 's/vote: [0-9]* for, [0-9]* against/vote: unanimous/' changes > unanimous
 "$PROGRAM" rules unanimous > register
 test "$(grep -c ': ADOPTED on 2027-01-10$' register)" = 20001
 test "$(grep -cx '      unanimously for; 20000 of 20000 present' register)" = 20001
+
+# A very long name is searched for 20,000 labels, and the one at its end is found.
+awk 'BEGIN {
+  print "[meeting: 2027-01-10]"
+  for (i = 1; i <= 20000; i++) print "[motion: Acuerdo " i ", ordinary, \"Pagar.\"] [withdraw]"
+  printf "[admit:"
+  for (i = 1; i <= 50000; i++) printf " Acuerdo w" i
+  print " (acuerdo 20000)]"
+}' > names
+
+code=0
+"$PROGRAM" rules names > register 2> error || code=$?
+test "$code" = 2
+test ! -s register
+grep -qF 'names:20002: the name "Acuerdo w1 ' error
