@@ -1,4 +1,6 @@
 # Reviews
+Bugs 1 to 4 have been fixed since. So have question 10, the labels in question 3 and the struck amount
+in question 15. The owner has settled the other questions as built.
 
 ## 2027-01-08, at e9f70a8
 Two bugs. Each gives a wrong register with "No flags" and exit 0. The inputs use example/rules.txt.
