@@ -16,41 +16,35 @@ fn refusal(message: Str) -> CommandResult {
   CommandResult { exit_code: 2, stderr: "minutes: {message}\n" }
 }
 
+// A test that needs anything else adds it to these rules.
 const four_members = """
   member: Ana Pérez
   member: Benito Ruiz
   member: Celia Montes
   member: Darío Luna
-  guest: Lic. Soto
-  kind: ordinary
-  quorum: more than 1/2
-  majority: more than 1/2 of votes cast
-  kind: amendment
-  quorum: more than 1/2
-  majority: more than 1/2 of votes cast
-  kind: postponement
-  quorum: more than 1/2
-  majority: more than 1/2 of votes cast
-  """
-
-const founding_rules = """
-  member: Ana Pérez
-  member: Benito Ruiz
-  member: Celia Montes
-  member: Darío Luna
   guest: Rosa Mora
-  guest: Pedro Gil
+
   kind: ordinary
   quorum: more than 1/2
   majority: more than 1/2 of votes cast
-  tie: casting vote
+
   kind: land
   quorum: at least 3/4
   majority: at least 2/3 of members present
+
+  kind: amendment
+  quorum: more than 1/2
+  majority: more than 1/2 of votes cast
+
   kind: postponement
   quorum: none
   majority: more than 1/2 of votes cast
+
   """
+
+fn with_casting_vote() -> Text {
+  four_members.replace("kind: ordinary\n", "kind: ordinary\ntie: casting vote\n")
+}
 
 // Saves each file of minutes under its name, and runs the tool on them in order.
 fn run_with_rules(rules_text: Str, files: [(Str, Str)]) -> CommandResult {
@@ -347,7 +341,8 @@ test "a misspelled departure puts the rest of its meeting's votes in doubt" with
     """
 
   with_tool(() => {
-    expect run_with_four_members([("acta.txt", acta)]) == CommandResult { exit_code: 1, stdout }
+    expect run_with_rules(four_members + "guest: Lic. Soto", [("acta.txt", acta)])
+      == CommandResult { exit_code: 1, stdout }
   })
 }
 
@@ -472,7 +467,7 @@ test "an heir takes a member's place, and the earlier vote stands" with scenario
     """
 
   with_tool(() => {
-    expect run_with_rules(founding_rules, [("enero.txt", enero), ("febrero.txt", febrero)])
+    expect run_with_four_members([("enero.txt", enero), ("febrero.txt", febrero)])
       == CommandResult { exit_code: 0, stdout }
   })
 }
@@ -521,8 +516,7 @@ test "names are admitted and removed in order, and a slip changes nothing" with 
     """
 
   with_tool(() => {
-    expect run_with_rules(founding_rules, [("acta.txt", acta)])
-      == CommandResult { exit_code: 1, stdout }
+    expect run_with_four_members([("acta.txt", acta)]) == CommandResult { exit_code: 1, stdout }
   })
 }
 
@@ -533,7 +527,7 @@ test "removing the last member is refused" with scenarios {
     """
 
   with_tool(() => {
-    expect run_with_rules(founding_rules, [("acta.txt", acta)])
+    expect run_with_four_members([("acta.txt", acta)])
       == refusal("acta.txt:2: the last member can't be removed")
   })
 }
@@ -584,7 +578,7 @@ test "of those whom a motion admits, only the guest in the room counts at once" 
     """
 
   with_tool(() => {
-    expect run_with_rules(founding_rules, [("acta.txt", acta)])
+    expect run_with_rules(four_members + "guest: Pedro Gil", [("acta.txt", acta)])
       == CommandResult { exit_code: 1, stdout }
   })
 }
@@ -631,7 +625,7 @@ test "a change isn't made by a motion that failed, or that passes later" with sc
     """
 
   with_tool(() => {
-    expect run_with_rules(founding_rules, [("acta.txt", acta)])
+    expect run_with_rules(with_casting_vote(), [("acta.txt", acta)])
       == CommandResult { exit_code: 1, stdout }
   })
 }
@@ -690,8 +684,7 @@ test "a motion that is adopted in doubt still removes a member" with scenarios {
     """
 
   with_tool(() => {
-    expect run_with_rules(founding_rules, [("acta.txt", acta)])
-      == CommandResult { exit_code: 1, stdout }
+    expect run_with_four_members([("acta.txt", acta)]) == CommandResult { exit_code: 1, stdout }
   })
 }
 
@@ -703,7 +696,7 @@ test "a change by a motion that hasn't been moved is refused" with scenarios {
     """
 
   with_tool(() => {
-    expect run_with_rules(founding_rules, [("acta.txt", acta)])
+    expect run_with_four_members([("acta.txt", acta)])
       == refusal("acta.txt:2: there is no motion M9")
   })
 }
@@ -764,30 +757,10 @@ test "a postponed motion returns under the rules as they were changed" with scen
     """
 
   with_tool(() => {
-    expect run_with_rules(founding_rules, [("enero.txt", enero), ("febrero.txt", febrero)])
+    expect run_with_rules(with_casting_vote(), [("enero.txt", enero), ("febrero.txt", febrero)])
       == CommandResult { exit_code: 1, stdout }
   })
 }
-
-const unanimity_rules = """
-  member: Ana Pérez
-  member: Benito Ruiz
-  member: Celia Montes
-  member: Darío Luna
-  guest: Rosa Mora
-  kind: ordinary
-  quorum: more than 1/2
-  majority: more than 1/2 of votes cast
-  kind: land
-  quorum: at least 3/4
-  majority: at least 2/3 of members present
-  kind: amendment
-  quorum: more than 1/2
-  majority: more than 1/2 of votes cast
-  kind: postponement
-  quorum: none
-  majority: more than 1/2 of votes cast
-  """
 
 test "a unanimous vote shows its side and the attendance, without the guests" with scenarios {
   acta = """
@@ -810,8 +783,7 @@ test "a unanimous vote shows its side and the attendance, without the guests" wi
     """
 
   with_tool(() => {
-    expect run_with_rules(unanimity_rules, [("acta.txt", acta)])
-      == CommandResult { exit_code: 0, stdout }
+    expect run_with_four_members([("acta.txt", acta)]) == CommandResult { exit_code: 0, stdout }
   })
 }
 
@@ -849,8 +821,7 @@ test "a unanimous vote closes just the pending amendment, and a count is printed
     """
 
   with_tool(() => {
-    expect run_with_rules(unanimity_rules, [("acta.txt", acta)])
-      == CommandResult { exit_code: 0, stdout }
+    expect run_with_four_members([("acta.txt", acta)]) == CommandResult { exit_code: 0, stdout }
   })
 }
 
@@ -891,7 +862,7 @@ test "unanimous votes postpone a motion and reject it" with scenarios {
     """
 
   with_tool(() => {
-    expect run_with_rules(unanimity_rules, [("enero.txt", enero), ("febrero.txt", febrero)])
+    expect run_with_four_members([("enero.txt", enero), ("febrero.txt", febrero)])
       == CommandResult { exit_code: 0, stdout }
   })
 }
@@ -937,8 +908,7 @@ test "a motion that is adopted unanimously changes the roll" with scenarios {
     """
 
   with_tool(() => {
-    expect run_with_rules(unanimity_rules, [("acta.txt", acta)])
-      == CommandResult { exit_code: 0, stdout }
+    expect run_with_four_members([("acta.txt", acta)]) == CommandResult { exit_code: 0, stdout }
   })
 }
 
@@ -968,8 +938,7 @@ test "a unanimous amendment that doesn't fit changes nothing" with scenarios {
     """
 
   with_tool(() => {
-    expect run_with_rules(unanimity_rules, [("acta.txt", acta)])
-      == CommandResult { exit_code: 1, stdout }
+    expect run_with_four_members([("acta.txt", acta)]) == CommandResult { exit_code: 1, stdout }
   })
 }
 
@@ -991,7 +960,7 @@ test "a unanimous vote is refused with abstentions, no outcome or nothing pendin
     """
 
   with_tool(() => {
-    expect run_with_rules(unanimity_rules, [("acta.txt", acta)]) == refusal(message)
+    expect run_with_four_members([("acta.txt", acta)]) == refusal(message)
   })
 }
 
@@ -1025,8 +994,7 @@ test "a unanimous vote that is short of a majority of all members fails" with sc
 
     """
 
-  strict =
-    unanimity_rules.replace("at least 2/3 of members present", "more than 3/4 of all members")
+  strict = four_members.replace("at least 2/3 of members present", "more than 3/4 of all members")
   with_tool(() => {
     expect run_with_rules(strict, [("acta.txt", acta)]) == CommandResult { exit_code: 1, stdout }
   })
@@ -1050,7 +1018,7 @@ test "a rejected motion doesn't change the roll by being taken for a name" with 
     """
 
   with_tool(() => {
-    result = run_with_rules(unanimity_rules, [("acta.txt", acta)])
+    result = run_with_four_members([("acta.txt", acta)])
     expect result.exit_code == 2 and result.stdout == ""
     expect result.stderr.starts_with("minutes: acta.txt:3: ")
     expect result.stderr.contains("\"{name}\"")
@@ -1093,8 +1061,7 @@ test "a member may share a motion's label, and any name may have part of one" wi
     """
 
   with_tool(() => {
-    expect run_with_rules(unanimity_rules, [("acta.txt", acta)])
-      == CommandResult { exit_code: 0, stdout }
+    expect run_with_four_members([("acta.txt", acta)]) == CommandResult { exit_code: 0, stdout }
   })
 }
 
@@ -1156,8 +1123,7 @@ test "a point before a digit is part of the number" with scenarios {
     """
 
   with_tool(() => {
-    expect run_with_rules(unanimity_rules, [("acta.txt", acta)])
-      == CommandResult { exit_code: 1, stdout }
+    expect run_with_four_members([("acta.txt", acta)]) == CommandResult { exit_code: 1, stdout }
   })
 }
 
@@ -1218,8 +1184,7 @@ test "a replacement doesn't run into the number before it" with scenarios {
     """
 
   with_tool(() => {
-    expect run_with_rules(unanimity_rules, [("acta.txt", acta)])
-      == CommandResult { exit_code: 0, stdout }
+    expect run_with_four_members([("acta.txt", acta)]) == CommandResult { exit_code: 0, stdout }
   })
 }
 
@@ -1302,8 +1267,7 @@ test "a sign with no word of its own doesn't move to a neighbor" with scenarios 
     """
 
   with_tool(() => {
-    expect run_with_rules(unanimity_rules, [("acta.txt", acta)])
-      == CommandResult { exit_code: 0, stdout }
+    expect run_with_four_members([("acta.txt", acta)]) == CommandResult { exit_code: 0, stdout }
   })
 }
 
@@ -1313,7 +1277,7 @@ test "two members on one line of the rules are refused" with scenarios {
     [motion: M1, ordinary, "Comprar una bomba."] [vote: 2 for, 0 against, passed]
     """
 
-  run_together = unanimity_rules.replace("Celia Montes\n", "Celia Montes ")
+  run_together = four_members.replace("Celia Montes\n", "Celia Montes ")
   with_tool(() => {
     expect run_with_rules(run_together, [("acta.txt", acta)])
       == refusal(`rules.txt:3: the name "Celia Montes member: Darío Luna" has a colon in it`)
@@ -1327,7 +1291,7 @@ test "a second mark isn't admitted as a member" with scenarios {
     """
 
   with_tool(() => {
-    expect run_with_rules(unanimity_rules, [("acta.txt", acta)])
+    expect run_with_four_members([("acta.txt", acta)])
       == refusal(`acta.txt:2: the name "remove: Darío Luna" has a colon in it`)
   })
 }
