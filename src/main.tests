@@ -2,19 +2,12 @@
 import sim
 import server/scenarios { CommandResult, run_command, start_command, write_file }
 
-const rules: Str = embed "../example/rules.txt"
+with scenarios
+
+const example_rules: Str = embed "../example/rules.txt"
 const january: Str = embed "../example/enero.txt"
 const february: Str = embed "../example/febrero.txt"
-const expected_register: Str = embed "../example/register.txt"
-
-fn with_tool(scene: fn()) {
-  files = [("rules.txt", rules), ("enero.txt", january), ("febrero.txt", february)]
-  scenarios.run(main, autostart: false, files: files.map(x => (x.0, x.1.bytes)), scene)
-}
-
-fn refusal(message: Str) -> CommandResult {
-  CommandResult { exit_code: 2, stderr: "minutes: {message}\n" }
-}
+const example_register: Str = embed "../example/register.txt"
 
 // A test that needs anything else adds it to these rules.
 const four_members = """
@@ -46,26 +39,49 @@ fn with_casting_vote() -> Text {
   four_members.replace("kind: ordinary\n", "kind: ordinary\ntie: casting vote\n")
 }
 
-// Saves each file of minutes under its name, and runs the tool on them in order.
-fn run_with_rules(rules_text: Str, files: [(Str, Str)]) -> CommandResult {
-  write_file("rules.txt", rules_text)
-  for (name, text) in files { write_file(name, text) }
-  run_command("rules.txt {files.map(file => file.0).join(" ")}")
+// Each file is a name and its text.
+fn with_files(files: [(Str, Str)], scene: fn()) {
+  scenarios.run(main, autostart: false, files: files.map(file => (file.0, file.1.bytes)), scene)
 }
 
-fn run_with_four_members(files: [(Str, Str)]) -> CommandResult {
-  run_with_rules(four_members, files)
+fn example_files() -> List<(Str, Str)> {
+  [("rules.txt", example_rules), ("enero.txt", january), ("febrero.txt", february)]
 }
 
-test "the example's register, with its flags" with scenarios {
-  with_tool(() => {
-    expect run_command("rules.txt enero.txt febrero.txt")
-      == CommandResult { exit_code: 1, stdout: expected_register }
+// Runs the tool on these files of minutes in order, with the rules in rules.txt.
+fn run_on_files(
+  files: [(Str, Str)],
+  rules: Str = four_members,
+  options: Str = "",
+) -> CommandResult {
+  var result = CommandResult { exit_code: 0 }
+  with_files([("rules.txt", rules)], () => {
+    for (name, text) in files { write_file(name, text) }
+    result = run_command("{options} rules.txt {files.map(file => file.0).join(" ")}")
+  })
+
+  result
+}
+
+fn run_on_acta(acta: Str, rules: Str = four_members, options: Str = "") -> CommandResult {
+  run_on_files([("acta.txt", acta)], rules, options)
+}
+
+fn clean(stdout: Str) -> CommandResult { CommandResult { exit_code: 0, stdout } }
+fn flagged(stdout: Str) -> CommandResult { CommandResult { exit_code: 1, stdout } }
+
+fn refusal(message: Str) -> CommandResult {
+  CommandResult { exit_code: 2, stderr: "minutes: {message}\n" }
+}
+
+test "the example's register, with its flags" {
+  with_files(example_files(), () => {
+    expect run_command("rules.txt enero.txt febrero.txt") == flagged(example_register)
   })
 }
 
-test "minutes with nothing to flag exit with 0" with scenarios {
-  with_tool(() => {
+test "minutes with nothing to flag exit with 0" {
+  with_files(example_files(), () => {
     result = run_command("rules.txt enero.txt")
     expect result.exit_code == 0 and result.stdout.ends_with("\nNo flags.\n")
     expect result.stdout.contains("M2 (land): POSTPONED on 2027-01-03\n")
@@ -73,7 +89,7 @@ test "minutes with nothing to flag exit with 0" with scenarios {
   })
 }
 
-test "any one flag is printed, and exits with 1" with scenarios {
+test "any one flag is printed, and exits with 1" {
   (marks, flag) = each(
     ("[arrive: Zoe] [withdraw]", "Zoe is neither a member nor a guest, and isn't counted"),
     ("[vote: 2 for, 0 against, failed]", "M1: more ballots (2) than members present (1)"),
@@ -84,48 +100,40 @@ test "any one flag is printed, and exits with 1" with scenarios {
   )
 
   opening = "[meeting: 2027-01-10, second call] [arrive: Ana Pérez] [motion: M1, ordinary, «Sí.»]"
-  with_tool(() => {
-    write_file("acta", "{opening}\n{marks}")
-    result = run_command("rules.txt acta")
-    expect result.exit_code == 1 and result.stdout.ends_with("\nFLAGS\n\nacta:2: {flag}\n")
-  })
+  result = run_on_files([("acta", "{opening}\n{marks}")], example_rules)
+  expect result.exit_code == 1 and result.stdout.ends_with("\nFLAGS\n\nacta:2: {flag}\n")
 }
 
-test "files saved on Windows give the same register" with scenarios {
-  with_tool(() => {
-    for (name, text) in [("rules.txt", rules), ("enero.txt", january)] {
+test "files saved on Windows give the same register" {
+  with_files(example_files(), () => {
+    for (name, text) in [("rules.txt", example_rules), ("enero.txt", january)] {
       write_file(name, "\u{feff}" + text.replace("\n", "\r\n"))
     }
 
-    expect run_command("rules.txt enero.txt febrero.txt").stdout == expected_register
+    expect run_command("rules.txt enero.txt febrero.txt").stdout == example_register
   })
 }
 
-test "a soft hyphen doesn't hide that a word is in two places" with scenarios {
+test "a soft hyphen doesn't hide that a word is in two places" {
   minutes = """
     [meeting: 2027-01-10, second call] [arrive: Ana Pérez]
     [motion: M1, ordinary, "Cerrar el ca\u{ad}mino y abrir el camino."]
     [amend: strike "camino" insert "pozo"] [vote: 1 for, 0 against, passed] [withdraw]
     """
 
-  with_tool(() => {
-    write_file("acta", minutes)
-    result = run_command("rules.txt acta")
-    expect result.stdout.contains("  Wording:  “Cerrar el camino y abrir el camino.”\n")
-    expect result.stdout.ends_with("are in more than one place, so quote more of them\n")
-  })
+  result = run_on_acta(minutes, example_rules)
+  expect result.stdout.contains("  Wording:  “Cerrar el camino y abrir el camino.”\n")
+  expect result.stdout.ends_with("are in more than one place, so quote more of them\n")
 }
 
-test "a zero-width space doesn't put a member on the roll twice" with scenarios {
-  with_tool(() => {
-    write_file("rules.txt", "member: Ana\nmember: Ana\u{200b}")
-    expect run_command("rules.txt enero.txt") == refusal("rules.txt:2: Ana is listed twice")
-  })
+test "a zero-width space doesn't put a member on the roll twice" {
+  expect run_on_acta(january, "member: Ana\nmember: Ana\u{200b}")
+    == refusal("rules.txt:2: Ana is listed twice")
 }
 
-test "files that look the same give the same register" (positions: List<u16>) with scenarios {
-  with_tool(() => {
-    for (name, text) in [("rules.txt", rules), ("enero.txt", january), ("febrero.txt", february)] {
+test "files that look the same give the same register" (positions: List<u16>) {
+  with_files(example_files(), () => {
+    for (name, text) in example_files() {
       var chars = text.char_list()
       for position in positions {
         unseen = sim.one_of(['\u{ad}', '\u{200b}', '\u{2060}', '\u{feff}'])
@@ -135,12 +143,11 @@ test "files that look the same give the same register" (positions: List<u16>) wi
       write_file(name, chars.map(c => "{c}").join(""))
     }
 
-    expect run_command("rules.txt enero.txt febrero.txt")
-      == CommandResult { exit_code: 1, stdout: expected_register }
+    expect run_command("rules.txt enero.txt febrero.txt") == flagged(example_register)
   })
 }
 
-test "a missing vote leaves its motion flagged and in doubt" with scenarios {
+test "a missing vote leaves its motion flagged and in doubt" {
   acta = """
     [meeting: 2027-01-03] [arrive: Ana Pérez, Benito Ruiz, Celia Montes, Darío Luna]
     [motion: M1, ordinary, "Cuota de $500."]
@@ -164,12 +171,10 @@ test "a missing vote leaves its motion flagged and in doubt" with scenarios {
 
     """
 
-  with_tool(() => {
-    expect run_with_four_members([("acta.txt", acta)]) == CommandResult { exit_code: 1, stdout }
-  })
+  expect run_on_acta(acta) == flagged(stdout)
 }
 
-test "only a motion that is never taken up again is flagged, after all else" with scenarios {
+test "only a motion that is never taken up again is flagged, after all else" {
   enero = """
     [meeting: 2027-01-03] [arrive: Ana Pérez, Benito Ruiz, Celia Montes, Darío Luna]
     [motion: M1, ordinary, "Reparar el camino."]
@@ -219,13 +224,10 @@ test "only a motion that is never taken up again is flagged, after all else" wit
 
     """
 
-  with_tool(() => {
-    expect run_with_four_members([("enero.txt", enero), ("febrero.txt", febrero)])
-      == CommandResult { exit_code: 1, stdout }
-  })
+  expect run_on_files([("enero.txt", enero), ("febrero.txt", febrero)]) == flagged(stdout)
 }
 
-test "an amount in millions is one word, whichever apostrophe it has" with scenarios {
+test "an amount in millions is one word, whichever apostrophe it has" {
   acta = """
     [meeting: 2027-01-03] [arrive: Ana Pérez, Benito Ruiz, Celia Montes, Darío Luna]
     [motion: M1, ordinary, "Vender en $1´500,000."]
@@ -254,12 +256,10 @@ test "an amount in millions is one word, whichever apostrophe it has" with scena
 
     """
 
-  with_tool(() => {
-    expect run_with_four_members([("acta.txt", acta)]) == CommandResult { exit_code: 1, stdout }
-  })
+  expect run_on_acta(acta) == flagged(stdout)
 }
 
-test "a name is in two places, though its apostrophes differ" with scenarios {
+test "a name is in two places, though its apostrophes differ" {
   acta = """
     [meeting: 2027-01-03] [arrive: Ana Pérez, Benito Ruiz, Celia Montes, Darío Luna]
     [motion: M1, ordinary, "Rentar K’an y vender K'an."]
@@ -288,12 +288,10 @@ test "a name is in two places, though its apostrophes differ" with scenarios {
 
     """
 
-  with_tool(() => {
-    expect run_with_four_members([("acta.txt", acta)]) == CommandResult { exit_code: 1, stdout }
-  })
+  expect run_on_acta(acta) == flagged(stdout)
 }
 
-test "a misspelled departure puts the rest of its meeting's votes in doubt" with scenarios {
+test "a misspelled departure puts the rest of its meeting's votes in doubt" {
   acta = """
     [meeting: 2027-01-03] [arrive: Ana Pérez, Benito Ruiz, Celia Montes, Darío Luna]
     [motion: M1, ordinary, "Reparar el camino."] [vote: 3 for, 1 against, passed]
@@ -340,13 +338,10 @@ test "a misspelled departure puts the rest of its meeting's votes in doubt" with
 
     """
 
-  with_tool(() => {
-    expect run_with_rules(four_members + "guest: Lic. Soto", [("acta.txt", acta)])
-      == CommandResult { exit_code: 1, stdout }
-  })
+  expect run_on_acta(acta, four_members + "guest: Lic. Soto") == flagged(stdout)
 }
 
-test "a copy of earlier minutes is refused, before any of its marks is traced" with scenarios {
+test "a copy of earlier minutes is refused, before any of its marks is traced" {
   enero = """
     [meeting: 2027-01-03] [arrive: Ana Pérez, Benito Ruiz, Celia Montes, Darío Luna]
     [motion: M1, ordinary, "Reparar el camino."] [postpone] [vote: 3 for, 1 against, passed]
@@ -358,49 +353,37 @@ test "a copy of earlier minutes is refused, before any of its marks is traced" w
     [postpone] [vote: 3 for, 1 against, passed]
     """
 
-  with_tool(() => {
-    refused = refusal("copia.txt:1: these are the same minutes as febrero.txt")
-    expect run_with_four_members([
-      ("enero.txt", enero),
-      ("febrero.txt", febrero),
-      ("copia.txt", febrero),
-    ]) == refused
+  originals: List<(Str, Str)> = [("enero.txt", enero), ("febrero.txt", febrero)]
+  refused = refusal("copia.txt:1: these are the same minutes as febrero.txt")
+  expect run_on_files(originals + [("copia.txt", febrero)]) == refused
 
-    traced = run_command("--trace rules.txt enero.txt febrero.txt copia.txt")
-    expect traced.stderr == refused.stderr and not traced.stdout.contains("copia.txt")
+  traced = run_on_files(originals + [("copia.txt", febrero)], options: "--trace")
+  expect traced.stderr == refused.stderr and not traced.stdout.contains("copia.txt")
 
-    write_file("copia.txt", "\u{feff}{febrero}")
-    expect run_command("rules.txt enero.txt febrero.txt copia.txt") == refused
-  })
+  marked = "\u{feff}{febrero}"
+  expect run_on_files(originals + [("copia.txt", marked)]) == refused
 }
 
 // These meetings are in order however they are arranged, so nothing else can refuse them.
-test "a run is refused just when a text returns, under any name" (_round: u8) with scenarios {
+test "a run is refused just when a text returns, under any name" (_round: u8) {
   stories: List<Text> = ["", " ", " Llueve.", " llueve.", " [arrive: Ana Pérez]"]
-  with_tool(() => {
-    var files = List<(Text, Text)>(), expected: CommandResult? = none
-    for at in 0..=Sim.below(5) {
-      text = "[meeting: 2027-01-10]{sim.one_of(stories)}"
-      first = files.first_where(file => file.1 == text)?.0
-      name = if Sim.below(2) == 0 { first else "acta{at}" } else { "acta{at}" }
-      if expected is none and first is some(earlier) {
-        expected = refusal("{name}:1: these are the same minutes as {earlier}")
-      }
-
-      files.push((name, text))
+  var files = List<(Text, Text)>(), expected: CommandResult? = none
+  for at in 0..=Sim.below(5) {
+    text = "[meeting: 2027-01-10]{sim.one_of(stories)}"
+    first = files.first_where(file => file.1 == text)?.0
+    name = if Sim.below(2) == 0 { first else "acta{at}" } else { "acta{at}" }
+    if expected is none and first is some(earlier) {
+      expected = refusal("{name}:1: these are the same minutes as {earlier}")
     }
 
-    clean = CommandResult {
-      exit_code: 0,
-      stdout: "REGISTER OF DECISIONS\n\nNo motions.\n\nNo flags.\n",
-    }
+    files.push((name, text))
+  }
 
-    expect run_with_four_members(files.map(file => (file.0[..], file.1[..])))
-      == (expected else clean)
-  })
+  expect run_on_files(files.map(file => (file.0[..], file.1[..])))
+    == (expected else clean("REGISTER OF DECISIONS\n\nNo motions.\n\nNo flags.\n"))
 }
 
-test "an insertion doesn't run into the number after it" with scenarios {
+test "an insertion doesn't run into the number after it" {
   acta = """
     [meeting: 2027-01-03] [arrive: Ana Pérez, Benito Ruiz, Celia Montes, Darío Luna]
     [motion: M1, ordinary, "Recargo: .5% al mes."]
@@ -424,12 +407,10 @@ test "an insertion doesn't run into the number after it" with scenarios {
 
     """
 
-  with_tool(() => {
-    expect run_with_four_members([("acta.txt", acta)]) == CommandResult { exit_code: 0, stdout }
-  })
+  expect run_on_acta(acta) == clean(stdout)
 }
 
-test "an heir takes a member's place, and the earlier vote stands" with scenarios {
+test "an heir takes a member's place, and the earlier vote stands" {
   enero = """
     [meeting: 2027-01-03] [arrive: Ana Pérez, Benito Ruiz, Darío Luna]
     [motion: M1, land, "Rentar La Loma."] [vote: 2 for, 1 against, passed]
@@ -466,13 +447,10 @@ test "an heir takes a member's place, and the earlier vote stands" with scenario
 
     """
 
-  with_tool(() => {
-    expect run_with_four_members([("enero.txt", enero), ("febrero.txt", febrero)])
-      == CommandResult { exit_code: 0, stdout }
-  })
+  expect run_on_files([("enero.txt", enero), ("febrero.txt", febrero)]) == clean(stdout)
 }
 
-test "names are admitted and removed in order, and a slip changes nothing" with scenarios {
+test "names are admitted and removed in order, and a slip changes nothing" {
   acta = """
     [meeting: 2027-01-03] [arrive: Ana Pérez, Benito Ruiz, Celia Montes, Darío Luna]
     [admit: Ana Pérez, Saúl Paz, saúl paz]
@@ -515,24 +493,19 @@ test "names are admitted and removed in order, and a slip changes nothing" with 
 
     """
 
-  with_tool(() => {
-    expect run_with_four_members([("acta.txt", acta)]) == CommandResult { exit_code: 1, stdout }
-  })
+  expect run_on_acta(acta) == flagged(stdout)
 }
 
-test "removing the last member is refused" with scenarios {
+test "removing the last member is refused" {
   acta = """
     [meeting: 2027-01-03] [remove: Ana Pérez, Benito Ruiz]
     [remove: Celia Montes, Darío Luna]
     """
 
-  with_tool(() => {
-    expect run_with_four_members([("acta.txt", acta)])
-      == refusal("acta.txt:2: the last member can't be removed")
-  })
+  expect run_on_acta(acta) == refusal("acta.txt:2: the last member can't be removed")
 }
 
-test "of those whom a motion admits, only the guest in the room counts at once" with scenarios {
+test "of those whom a motion admits, only the guest in the room counts at once" {
   acta = """
     [meeting: 2027-01-03] [arrive: Ana Pérez, Benito Ruiz, Celia Montes, Darío Luna]
     [arrive: Rosa Mora, Pedro Gil] [leave: Pedro Gil]
@@ -577,13 +550,10 @@ test "of those whom a motion admits, only the guest in the room counts at once" 
 
     """
 
-  with_tool(() => {
-    expect run_with_rules(four_members + "guest: Pedro Gil", [("acta.txt", acta)])
-      == CommandResult { exit_code: 1, stdout }
-  })
+  expect run_on_acta(acta, four_members + "guest: Pedro Gil") == flagged(stdout)
 }
 
-test "a change isn't made by a motion that failed, or that passes later" with scenarios {
+test "a change isn't made by a motion that failed, or that passes later" {
   acta = """
     [meeting: 2027-01-03] [arrive: Ana Pérez, Benito Ruiz, Celia Montes, Darío Luna] [arrive: Rosa Mora]
     [motion: M1, ordinary, "Aceptar a Rosa Mora."] [vote: 2 for, 2 against, passed]
@@ -624,13 +594,10 @@ test "a change isn't made by a motion that failed, or that passes later" with sc
 
     """
 
-  with_tool(() => {
-    expect run_with_rules(with_casting_vote(), [("acta.txt", acta)])
-      == CommandResult { exit_code: 1, stdout }
-  })
+  expect run_on_acta(acta, with_casting_vote()) == flagged(stdout)
 }
 
-test "a motion that is adopted in doubt still removes a member" with scenarios {
+test "a motion that is adopted in doubt still removes a member" {
   acta = """
     [meeting: 2027-01-03] [arrive: Ana Pérez, Benito Ruiz, Celia Montes, Darío Luna]
     [motion: M1, ordinary, "Separar a Darío Luna."] [vote: 3 for, 1 against, failed]
@@ -683,25 +650,20 @@ test "a motion that is adopted in doubt still removes a member" with scenarios {
 
     """
 
-  with_tool(() => {
-    expect run_with_four_members([("acta.txt", acta)]) == CommandResult { exit_code: 1, stdout }
-  })
+  expect run_on_acta(acta) == flagged(stdout)
 }
 
-test "a change by a motion that hasn't been moved is refused" with scenarios {
+test "a change by a motion that hasn't been moved is refused" {
   acta = """
     [meeting: 2027-01-03] [arrive: Ana Pérez, Benito Ruiz, Celia Montes, Darío Luna]
     [admit: Rosa Mora, by M9]
     [motion: M9, ordinary, "Aceptar a Rosa Mora."] [vote: 3 for, 1 against, passed]
     """
 
-  with_tool(() => {
-    expect run_with_four_members([("acta.txt", acta)])
-      == refusal("acta.txt:2: there is no motion M9")
-  })
+  expect run_on_acta(acta) == refusal("acta.txt:2: there is no motion M9")
 }
 
-test "a postponed motion returns under the rules as they were changed" with scenarios {
+test "a postponed motion returns under the rules as they were changed" {
   enero = """
     [meeting: 2027-01-03] [arrive: Ana Pérez, Benito Ruiz, Celia Montes, Darío Luna]
     [motion: M1, land, "Rentar La Loma."] [postpone] [vote: 4 for, 0 against, passed]
@@ -756,13 +718,11 @@ test "a postponed motion returns under the rules as they were changed" with scen
 
     """
 
-  with_tool(() => {
-    expect run_with_rules(with_casting_vote(), [("enero.txt", enero), ("febrero.txt", febrero)])
-      == CommandResult { exit_code: 1, stdout }
-  })
+  expect run_on_files([("enero.txt", enero), ("febrero.txt", febrero)], with_casting_vote())
+    == flagged(stdout)
 }
 
-test "a unanimous vote shows its side and the attendance, without the guests" with scenarios {
+test "a unanimous vote shows its side and the attendance, without the guests" {
   acta = """
     [meeting: 2027-01-03] [arrive: Ana Pérez, Benito Ruiz, Celia Montes, Rosa Mora]
     [motion: M1, ordinary, "Aportar $500 al año para el camino."]
@@ -782,13 +742,10 @@ test "a unanimous vote shows its side and the attendance, without the guests" wi
 
     """
 
-  with_tool(() => {
-    expect run_with_four_members([("acta.txt", acta)]) == CommandResult { exit_code: 0, stdout }
-  })
+  expect run_on_acta(acta) == clean(stdout)
 }
 
-test "a unanimous vote closes just the pending amendment, and a count is printed as one"
-    with scenarios {
+test "a unanimous vote closes just the pending amendment, and a count is printed as one" {
   acta = """
     [meeting: 2027-01-03] [arrive: Ana Pérez, Benito Ruiz, Celia Montes, Rosa Mora]
     [motion: M1, ordinary, "Aportar $500 al año para el camino."]
@@ -820,12 +777,10 @@ test "a unanimous vote closes just the pending amendment, and a count is printed
 
     """
 
-  with_tool(() => {
-    expect run_with_four_members([("acta.txt", acta)]) == CommandResult { exit_code: 0, stdout }
-  })
+  expect run_on_acta(acta) == clean(stdout)
 }
 
-test "unanimous votes postpone a motion and reject it" with scenarios {
+test "unanimous votes postpone a motion and reject it" {
   enero = """
     [meeting: 2027-01-03] [arrive: Ana Pérez, Benito Ruiz, Celia Montes, Rosa Mora]
     [motion: M1, land, "Rentar La Loma por diez años."]
@@ -861,13 +816,10 @@ test "unanimous votes postpone a motion and reject it" with scenarios {
 
     """
 
-  with_tool(() => {
-    expect run_with_four_members([("enero.txt", enero), ("febrero.txt", febrero)])
-      == CommandResult { exit_code: 0, stdout }
-  })
+  expect run_on_files([("enero.txt", enero), ("febrero.txt", febrero)]) == clean(stdout)
 }
 
-test "a motion that is adopted unanimously changes the roll" with scenarios {
+test "a motion that is adopted unanimously changes the roll" {
   acta = """
     [meeting: 2027-01-03] [arrive: Ana Pérez, Benito Ruiz, Celia Montes, Rosa Mora]
     [motion: M1, land, "Aceptar a Rosa Mora como ejidataria."]
@@ -907,12 +859,10 @@ test "a motion that is adopted unanimously changes the roll" with scenarios {
 
     """
 
-  with_tool(() => {
-    expect run_with_four_members([("acta.txt", acta)]) == CommandResult { exit_code: 0, stdout }
-  })
+  expect run_on_acta(acta) == clean(stdout)
 }
 
-test "a unanimous amendment that doesn't fit changes nothing" with scenarios {
+test "a unanimous amendment that doesn't fit changes nothing" {
   acta = """
     [meeting: 2027-01-03] [arrive: Ana Pérez, Benito Ruiz, Celia Montes, Rosa Mora]
     [motion: M1, ordinary, "Aportar $500 al año para el camino."]
@@ -937,12 +887,10 @@ test "a unanimous amendment that doesn't fit changes nothing" with scenarios {
 
     """
 
-  with_tool(() => {
-    expect run_with_four_members([("acta.txt", acta)]) == CommandResult { exit_code: 1, stdout }
-  })
+  expect run_on_acta(acta) == flagged(stdout)
 }
 
-test "a unanimous vote is refused with abstentions, no outcome or nothing pending" with scenarios {
+test "a unanimous vote is refused with abstentions, no outcome or nothing pending" {
   forms = "[vote: 7 for, 3 against, 1 abstaining, passed] or [vote: unanimous, passed], or failed"
   (votes, message) = each(
     ("[vote: unanimous, 1 abstaining, passed]", "acta.txt:3: expected {forms}"),
@@ -959,12 +907,10 @@ test "a unanimous vote is refused with abstentions, no outcome or nothing pendin
     {votes}
     """
 
-  with_tool(() => {
-    expect run_with_four_members([("acta.txt", acta)]) == refusal(message)
-  })
+  expect run_on_acta(acta) == refusal(message)
 }
 
-test "a unanimous vote that is short of a majority of all members fails" with scenarios {
+test "a unanimous vote that is short of a majority of all members fails" {
   acta = """
     [meeting: 2027-01-03] [arrive: Ana Pérez, Benito Ruiz, Celia Montes, Rosa Mora]
     [motion: M1, land, "Vender La Loma."] [vote: unanimous, passed]
@@ -995,12 +941,10 @@ test "a unanimous vote that is short of a majority of all members fails" with sc
     """
 
   strict = four_members.replace("at least 2/3 of members present", "more than 3/4 of all members")
-  with_tool(() => {
-    expect run_with_rules(strict, [("acta.txt", acta)]) == CommandResult { exit_code: 1, stdout }
-  })
+  expect run_on_acta(acta, strict) == flagged(stdout)
 }
 
-test "a rejected motion doesn't change the roll by being taken for a name" with scenarios {
+test "a rejected motion doesn't change the roll by being taken for a name" {
   (mark, name) = each(
     ("admit: Rosa Mora, by: M1", "by: M1"),
     ("admit: Rosa Mora, por M1", "por M1"),
@@ -1017,15 +961,13 @@ test "a rejected motion doesn't change the roll by being taken for a name" with 
     [motion: M2, ordinary, "Comprar una bomba."] [vote: 3 for, 1 against, passed]
     """
 
-  with_tool(() => {
-    result = run_with_four_members([("acta.txt", acta)])
-    expect result.exit_code == 2 and result.stdout == ""
-    expect result.stderr.starts_with("minutes: acta.txt:3: ")
-    expect result.stderr.contains("\"{name}\"")
-  })
+  result = run_on_acta(acta)
+  expect result.exit_code == 2 and result.stdout == ""
+  expect result.stderr.starts_with("minutes: acta.txt:3: ")
+  expect result.stderr.contains("\"{name}\"")
 }
 
-test "a member may share a motion's label, and any name may have part of one" with scenarios {
+test "a member may share a motion's label, and any name may have part of one" {
   acta = """
     [meeting: 2027-01-03] [arrive: Ana Pérez, Benito Ruiz, Celia Montes, Rosa Mora]
     [motion: Luna, ordinary, "Separar a Darío Luna."] [vote: 3 for, 0 against, passed]
@@ -1060,12 +1002,10 @@ test "a member may share a motion's label, and any name may have part of one" wi
 
     """
 
-  with_tool(() => {
-    expect run_with_four_members([("acta.txt", acta)]) == CommandResult { exit_code: 0, stdout }
-  })
+  expect run_on_acta(acta) == clean(stdout)
 }
 
-test "a point before a digit is part of the number" with scenarios {
+test "a point before a digit is part of the number" {
   acta = """
     [meeting: 2027-01-03] [arrive: Ana Pérez, Benito Ruiz, Celia Montes, Rosa Mora]
     [motion: M1, ordinary, "Recargo de .5% al mes."]
@@ -1122,12 +1062,10 @@ test "a point before a digit is part of the number" with scenarios {
 
     """
 
-  with_tool(() => {
-    expect run_with_four_members([("acta.txt", acta)]) == CommandResult { exit_code: 1, stdout }
-  })
+  expect run_on_acta(acta) == flagged(stdout)
 }
 
-test "a replacement doesn't run into the number before it" with scenarios {
+test "a replacement doesn't run into the number before it" {
   acta = """
     [meeting: 2027-01-03] [arrive: Ana Pérez, Benito Ruiz, Celia Montes, Rosa Mora]
     [motion: M1, ordinary, "Cobrar desde 2027, sin recargo."]
@@ -1183,12 +1121,10 @@ test "a replacement doesn't run into the number before it" with scenarios {
 
     """
 
-  with_tool(() => {
-    expect run_with_four_members([("acta.txt", acta)]) == CommandResult { exit_code: 0, stdout }
-  })
+  expect run_on_acta(acta) == clean(stdout)
 }
 
-test "a sign with no word of its own doesn't move to a neighbor" with scenarios {
+test "a sign with no word of its own doesn't move to a neighbor" {
   acta = """
     [meeting: 2027-01-03] [arrive: Ana Pérez, Benito Ruiz, Celia Montes, Rosa Mora]
     [motion: M1, ordinary, "Pagar 500 $."]
@@ -1266,38 +1202,31 @@ test "a sign with no word of its own doesn't move to a neighbor" with scenarios 
 
     """
 
-  with_tool(() => {
-    expect run_with_four_members([("acta.txt", acta)]) == CommandResult { exit_code: 0, stdout }
-  })
+  expect run_on_acta(acta) == clean(stdout)
 }
 
-test "two members on one line of the rules are refused" with scenarios {
+test "two members on one line of the rules are refused" {
   acta = """
     [meeting: 2027-01-03] [arrive: Ana Pérez, Benito Ruiz]
     [motion: M1, ordinary, "Comprar una bomba."] [vote: 2 for, 0 against, passed]
     """
 
   run_together = four_members.replace("Celia Montes\n", "Celia Montes ")
-  with_tool(() => {
-    expect run_with_rules(run_together, [("acta.txt", acta)])
-      == refusal(`rules.txt:3: the name "Celia Montes member: Darío Luna" has a colon in it`)
-  })
+  expect run_on_acta(acta, run_together)
+    == refusal(`rules.txt:3: the name "Celia Montes member: Darío Luna" has a colon in it`)
 }
 
-test "a second mark isn't admitted as a member" with scenarios {
+test "a second mark isn't admitted as a member" {
   acta = """
     [meeting: 2027-01-03] [arrive: Ana Pérez, Benito Ruiz, Celia Montes, Rosa Mora]
     [admit: Rosa Mora, remove: Darío Luna]
     """
 
-  with_tool(() => {
-    expect run_with_four_members([("acta.txt", acta)])
-      == refusal(`acta.txt:2: the name "remove: Darío Luna" has a colon in it`)
-  })
+  expect run_on_acta(acta) == refusal(`acta.txt:2: the name "remove: Darío Luna" has a colon in it`)
 }
 
-test "a refused file gives its place, and no register" with scenarios {
-  with_tool(() => {
+test "a refused file gives its place, and no register" {
+  with_files(example_files(), () => {
     expect run_command("rules.txt febrero.txt") == refusal("febrero.txt:5: there is no motion M2")
     expect run_command("enero.txt rules.txt")
       == refusal(`enero.txt:1: expected a setting and its value, as in "member: Ana Pérez"`)
@@ -1309,7 +1238,7 @@ test "a refused file gives its place, and no register" with scenarios {
   })
 }
 
-test "a trace shows what was pending, up to a mark that can't be followed" with scenarios {
+test "a trace shows what was pending, up to a mark that can't be followed" {
   minutes = """
     [meeting: 2027-01-10, second call]
     [arrive: Ana Pérez]
@@ -1334,15 +1263,13 @@ test "a trace shows what was pending, up to a mark that can't be followed" with 
 
     """
 
-  with_tool(() => {
-    write_file("acta", minutes)
-    refused = refusal("acta:9: M1 is still pending. Is a vote or a withdrawal missing?")
-    expect run_command("--trace rules.txt acta") == CommandResult { ..refused, stdout }
-  })
+  refused = refusal("acta:9: M1 is still pending. Is a vote or a withdrawal missing?")
+  expect run_on_files([("acta", minutes)], example_rules, "--trace")
+    == CommandResult { ..refused, stdout }
 }
 
-test "a reader that goes away ends the tool with 141" with scenarios {
-  with_tool(() => {
+test "a reader that goes away ends the tool with 141" {
+  with_files(example_files(), () => {
     process = start_command("rules.txt enero.txt")
     process.close_output()
     expect process.wait_for_exit(1m) == 141
