@@ -68,7 +68,7 @@ pub fn run_on_acta(acta: Str, rules: Str = four_members, options: Str = "") -> C
   run_on_files([("acta.txt", acta)], rules, options)
 }
 
-fn clean(stdout: Str) -> CommandResult { CommandResult { exit_code: 0, stdout } }
+pub fn clean(stdout: Str) -> CommandResult { CommandResult { exit_code: 0, stdout } }
 pub fn flagged(stdout: Str) -> CommandResult { CommandResult { exit_code: 1, stdout } }
 
 fn refusal(message: Str) -> CommandResult {
@@ -318,33 +318,6 @@ test "a run is refused just when a text returns, under any name" (_round: u8) {
 
   expect run_on_files(files.map(file => (file.0[..], file.1[..])))
     == (expected else clean("REGISTER OF DECISIONS\n\nNo motions.\n\nNo flags.\n"))
-}
-
-test "an insertion doesn't run into the number after it" {
-  acta = """
-    [meeting: 2027-01-03] [arrive: Ana Pérez, Benito Ruiz, Celia Montes, Darío Luna]
-    [motion: M1, ordinary, "Recargo: .5% al mes."]
-    [amend: insert "desde 2028" after "Recargo:"] [vote: 3 for, 1 against, passed]
-    [vote: 3 for, 1 against, passed]
-    """
-
-  stdout = """
-    REGISTER OF DECISIONS
-
-    M1 (ordinary): ADOPTED on 2027-01-03
-      Wording:  “Recargo: desde 2028 .5% al mes.”
-      As moved: “Recargo: .5% al mes.”
-      2027-01-03 acta.txt:2: moved
-      2027-01-03 acta.txt:3: amendment 1 (insert “desde 2028” after “Recargo:”) passed
-          3 for, 1 against, 0 abstaining; 4 of 4 present; needed 3 (more than 1/2 of votes cast)
-      2027-01-03 acta.txt:4: the motion passed
-          3 for, 1 against, 0 abstaining; 4 of 4 present; needed 3 (more than 1/2 of votes cast)
-
-    No flags.
-
-    """
-
-  expect run_on_acta(acta) == clean(stdout)
 }
 
 test "an heir takes a member's place, and the earlier vote stands" {
@@ -934,146 +907,6 @@ test "a member may share a motion's label, and any name may have part of one" {
     2027-01-03 acta.txt:5: Abby Byron admitted by 1; 4 on the roll
     2027-01-03 acta.txt:5: Pedro Gil (parcela 12) admitted by 1; 5 on the roll
     Roll now: Ana Pérez, Benito Ruiz, Celia Montes, Abby Byron, Pedro Gil (parcela 12)
-
-    No flags.
-
-    """
-
-  expect run_on_acta(acta) == clean(stdout)
-}
-
-test "a replacement doesn't run into the number before it" {
-  acta = """
-    [meeting: 2027-01-03] [arrive: Ana Pérez, Benito Ruiz, Celia Montes, Rosa Mora]
-    [motion: M1, ordinary, "Cobrar desde 2027, sin recargo."]
-    [amend: strike ", sin recargo" insert ".5% de recargo"] [vote: 3 for, 0 against, passed] [vote: 3 for, 0 against, passed]
-    [motion: M2, ordinary, "Cuota: 5%."]
-    [amend: strike ": 5%" insert ".5%"] [vote: 3 for, 0 against, passed] [vote: 3 for, 0 against, passed]
-    [motion: M3, ordinary, "Cobrar desde 2027, sin recargo."]
-    [amend: strike ", sin recargo" insert "; con recargo"] [vote: 3 for, 0 against, passed] [vote: 3 for, 0 against, passed]
-    [motion: M4, ordinary, "Pagar $500."]
-    [amend: insert ".50" after "500"] [vote: 3 for, 0 against, passed] [vote: 3 for, 0 against, passed]
-    """
-
-  stdout = """
-    REGISTER OF DECISIONS
-
-    M1 (ordinary): ADOPTED on 2027-01-03
-      Wording:  “Cobrar desde 2027 .5% de recargo.”
-      As moved: “Cobrar desde 2027, sin recargo.”
-      2027-01-03 acta.txt:2: moved
-      2027-01-03 acta.txt:3: amendment 1 (strike “, sin recargo” and insert “.5% de recargo”) passed
-          3 for, 0 against, 0 abstaining; 3 of 4 present; needed 2 (more than 1/2 of votes cast)
-      2027-01-03 acta.txt:3: the motion passed
-          3 for, 0 against, 0 abstaining; 3 of 4 present; needed 2 (more than 1/2 of votes cast)
-
-    M2 (ordinary): ADOPTED on 2027-01-03
-      Wording:  “Cuota .5%.”
-      As moved: “Cuota: 5%.”
-      2027-01-03 acta.txt:4: moved
-      2027-01-03 acta.txt:5: amendment 1 (strike “: 5%” and insert “.5%”) passed
-          3 for, 0 against, 0 abstaining; 3 of 4 present; needed 2 (more than 1/2 of votes cast)
-      2027-01-03 acta.txt:5: the motion passed
-          3 for, 0 against, 0 abstaining; 3 of 4 present; needed 2 (more than 1/2 of votes cast)
-
-    M3 (ordinary): ADOPTED on 2027-01-03
-      Wording:  “Cobrar desde 2027; con recargo.”
-      As moved: “Cobrar desde 2027, sin recargo.”
-      2027-01-03 acta.txt:6: moved
-      2027-01-03 acta.txt:7: amendment 1 (strike “, sin recargo” and insert “; con recargo”) passed
-          3 for, 0 against, 0 abstaining; 3 of 4 present; needed 2 (more than 1/2 of votes cast)
-      2027-01-03 acta.txt:7: the motion passed
-          3 for, 0 against, 0 abstaining; 3 of 4 present; needed 2 (more than 1/2 of votes cast)
-
-    M4 (ordinary): ADOPTED on 2027-01-03
-      Wording:  “Pagar $500.50.”
-      As moved: “Pagar $500.”
-      2027-01-03 acta.txt:8: moved
-      2027-01-03 acta.txt:9: amendment 1 (insert “.50” after “500”) passed
-          3 for, 0 against, 0 abstaining; 3 of 4 present; needed 2 (more than 1/2 of votes cast)
-      2027-01-03 acta.txt:9: the motion passed
-          3 for, 0 against, 0 abstaining; 3 of 4 present; needed 2 (more than 1/2 of votes cast)
-
-    No flags.
-
-    """
-
-  expect run_on_acta(acta) == clean(stdout)
-}
-
-test "a sign with no word of its own doesn't move to a neighbor" {
-  acta = """
-    [meeting: 2027-01-03] [arrive: Ana Pérez, Benito Ruiz, Celia Montes, Rosa Mora]
-    [motion: M1, ordinary, "Pagar 500 $."]
-    [amend: insert "2 veces al año" after "500 $"] [vote: 3 for, 0 against, passed] [vote: 3 for, 0 against, passed]
-    [motion: M2, ordinary, "Pagar 500 pesos 2 veces al año."]
-    [amend: strike "pesos" insert "$"] [vote: 3 for, 0 against, passed] [vote: 3 for, 0 against, passed]
-    [motion: M3, ordinary, "Pagar $500 2 veces."]
-    [amend: strike "500"] [vote: 3 for, 0 against, passed] [vote: 3 for, 0 against, passed]
-    [motion: M4, ordinary, "Dar el monto de la cosecha."]
-    [amend: strike "monto" insert "%"] [vote: 3 for, 0 against, passed] [vote: 3 for, 0 against, passed]
-    [motion: M5, ordinary, "Pagar 500 al mes."]
-    [amend: insert "$" before "500"] [vote: 3 for, 0 against, passed] [vote: 3 for, 0 against, passed]
-    [motion: M6, ordinary, "Dar 10 de la renta."]
-    [amend: insert "%" after "10"] [vote: 3 for, 0 against, passed] [vote: 3 for, 0 against, passed]
-    """
-
-  stdout = """
-    REGISTER OF DECISIONS
-
-    M1 (ordinary): ADOPTED on 2027-01-03
-      Wording:  “Pagar 500 $ 2 veces al año.”
-      As moved: “Pagar 500 $.”
-      2027-01-03 acta.txt:2: moved
-      2027-01-03 acta.txt:3: amendment 1 (insert “2 veces al año” after “500 $”) passed
-          3 for, 0 against, 0 abstaining; 3 of 4 present; needed 2 (more than 1/2 of votes cast)
-      2027-01-03 acta.txt:3: the motion passed
-          3 for, 0 against, 0 abstaining; 3 of 4 present; needed 2 (more than 1/2 of votes cast)
-
-    M2 (ordinary): ADOPTED on 2027-01-03
-      Wording:  “Pagar 500 $ 2 veces al año.”
-      As moved: “Pagar 500 pesos 2 veces al año.”
-      2027-01-03 acta.txt:4: moved
-      2027-01-03 acta.txt:5: amendment 1 (strike “pesos” and insert “$”) passed
-          3 for, 0 against, 0 abstaining; 3 of 4 present; needed 2 (more than 1/2 of votes cast)
-      2027-01-03 acta.txt:5: the motion passed
-          3 for, 0 against, 0 abstaining; 3 of 4 present; needed 2 (more than 1/2 of votes cast)
-
-    M3 (ordinary): ADOPTED on 2027-01-03
-      Wording:  “Pagar $ 2 veces.”
-      As moved: “Pagar $500 2 veces.”
-      2027-01-03 acta.txt:6: moved
-      2027-01-03 acta.txt:7: amendment 1 (strike “500”) passed
-          3 for, 0 against, 0 abstaining; 3 of 4 present; needed 2 (more than 1/2 of votes cast)
-      2027-01-03 acta.txt:7: the motion passed
-          3 for, 0 against, 0 abstaining; 3 of 4 present; needed 2 (more than 1/2 of votes cast)
-
-    M4 (ordinary): ADOPTED on 2027-01-03
-      Wording:  “Dar el % de la cosecha.”
-      As moved: “Dar el monto de la cosecha.”
-      2027-01-03 acta.txt:8: moved
-      2027-01-03 acta.txt:9: amendment 1 (strike “monto” and insert “%”) passed
-          3 for, 0 against, 0 abstaining; 3 of 4 present; needed 2 (more than 1/2 of votes cast)
-      2027-01-03 acta.txt:9: the motion passed
-          3 for, 0 against, 0 abstaining; 3 of 4 present; needed 2 (more than 1/2 of votes cast)
-
-    M5 (ordinary): ADOPTED on 2027-01-03
-      Wording:  “Pagar $500 al mes.”
-      As moved: “Pagar 500 al mes.”
-      2027-01-03 acta.txt:10: moved
-      2027-01-03 acta.txt:11: amendment 1 (insert “$” before “500”) passed
-          3 for, 0 against, 0 abstaining; 3 of 4 present; needed 2 (more than 1/2 of votes cast)
-      2027-01-03 acta.txt:11: the motion passed
-          3 for, 0 against, 0 abstaining; 3 of 4 present; needed 2 (more than 1/2 of votes cast)
-
-    M6 (ordinary): ADOPTED on 2027-01-03
-      Wording:  “Dar 10% de la renta.”
-      As moved: “Dar 10 de la renta.”
-      2027-01-03 acta.txt:12: moved
-      2027-01-03 acta.txt:13: amendment 1 (insert “%” after “10”) passed
-          3 for, 0 against, 0 abstaining; 3 of 4 present; needed 2 (more than 1/2 of votes cast)
-      2027-01-03 acta.txt:13: the motion passed
-          3 for, 0 against, 0 abstaining; 3 of 4 present; needed 2 (more than 1/2 of votes cast)
 
     No flags.
 
