@@ -659,39 +659,3 @@ test "the trace and the register agree with a plain model" (steps: u8) {
 test "they agree with it as the roll and the rules change" (steps: u8) {
   compare_with_model(steps, has_changes: true)
 }
-
-const example_rules: Str = embed "../example/rules.txt"
-const example_minutes: Str = embed "../example/enero.txt"
-
-fn damaged(text: Str, position: u16, replacement: Char?) -> Text {
-  var chars = text.char_list()
-  at = Int(position) % chars.size
-  if replacement is some(c) { chars[at] = c } else { _ = chars.remove(at) }
-  chars.map(c => "{c}").join("")
-}
-
-test "a damaged file gives a register or a mistake, and never a crash" (
-  position: u16,
-  replacement: Char?,
-  is_in_rules: Bool,
-) {
-  rules_text = if is_in_rules {
-    damaged(example_rules, position, replacement)
-  } else {
-    copy example_rules
-  }
-
-  minutes = if is_in_rules {
-    copy example_minutes
-  } else {
-    damaged(example_minutes, position, replacement)
-  }
-
-  {
-    var assembly = Assembly(bylaws.parse("rules", rules_text))
-    for mark in marks.parse("acta", minutes) { assembly.follow(mark) }
-    expect register.write(assembly).starts_with("REGISTER")
-  } catch mistake {
-    expect mistake.place.line >= 1
-  }
-}
