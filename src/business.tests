@@ -1,7 +1,5 @@
-import ./majority { Room, Rule, Share, Tally }
+import ./majority { Room, Tally, simple_majority }
 import ./wording { Wording }
-
-const over_half = Share { is_strict: true, numerator: 1, denominator: 2 }
 
 fn stamp() -> Stamp {
   Stamp { date: Date { year: 2027, month: 1, day: 10 }, place: Place { file: "acta", line: 1 } }
@@ -17,19 +15,9 @@ fn Business.move_discount(edit self) {
 
 // Nine members are present, and three vote against.
 fn Business.count(edit self, in_favor: u8, is_recorded_as_passed: Bool) {
-  rule = Rule {
-    quorum: over_half,
-    second_call_quorum: over_half,
-    majority: over_half,
-    base: :votes_cast,
-    has_casting_vote: false,
-  }
-
   room = Room { members: 9, present: 9, call: :first }
-  _ = @vote(
-    Poll { rule, room, tally: Tally { in_favor, against: 3 }, is_recorded_as_passed },
-    stamp(),
-  )
+  tally = Tally { in_favor, against: 3 }
+  _ = @vote(Poll { rule: simple_majority, room, tally, is_recorded_as_passed }, stamp())
 }
 
 test "the count decides a motion, whatever was recorded" (recorded: Bool) {

@@ -1,17 +1,8 @@
-import ./majority { Share }
-
-const over_half = Share { is_strict: true, numerator: 1, denominator: 2 }
+import ./majority { simple_majority }
 
 // Ten members, by simple majority.
 fn faults_of(present: Size, tally: Tally, is_recorded_as_passed: Bool) -> List<Fault> {
-  rule = Rule {
-    quorum: over_half,
-    second_call_quorum: over_half,
-    majority: over_half,
-    base: :votes_cast,
-    has_casting_vote: true,
-  }
-
+  rule = Rule { ..simple_majority, has_casting_vote: true }
   room = Room { members: 10, present, call: :first }
   Poll { rule, room, tally, is_recorded_as_passed }.faults()
 }
