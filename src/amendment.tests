@@ -89,6 +89,17 @@ test "an insertion isn't attached by its slash or hyphen" {
   expect amended("el juez", :insert_before(Wording("juez")), "ex-") == "el ex- juez"
 }
 
+test "the README's limits on quoting, and its ways around them" {
+  expect amended("Pagar $500.", :insert_before(Wording("500")), "hasta") == "Pagar $hasta 500."
+  expect amended("Pagar $500.", :insert_before(Wording("$500")), "hasta") == "Pagar hasta $500."
+  expect amended("$500/mes", :replace(Wording("$500")), "$600") fails :missing
+  expect amended("$500/mes y $500", :replace(Wording("$500")), "$600") == "$500/mes y $600"
+  expect amended("$500/mes", :replace(Wording("$500/mes")), "$600/mes") == "$600/mes"
+  expect amended("2027, sin recargo", :replace(Wording(",")), ".5%") == "2027.5% sin recargo"
+  expect amended("2027, sin recargo", :replace(Wording(", sin")), ".5% sin")
+    == "2027 .5% sin recargo"
+}
+
 test "a sign keeps its spaces, whatever punctuation is near" {
   expect amended("Pagar $500.", :insert_after(Wording("500")), "+ IVA") == "Pagar $500 + IVA."
   expect amended("(500)", :insert_before(Wording("500")), "IVA +") == "(IVA + 500)"

@@ -115,6 +115,56 @@ test "a trace shows what was pending, up to a mark that can't be followed" {
     == CommandResult { ..refused, stdout }
 }
 
+test "a trace shows each question that is withdrawn, and comes before the register" {
+  acta = """
+    [meeting: 2027-01-03] [arrive: Ana Pérez, Benito Ruiz, Celia Montes, Rosa Mora]
+    [motion: M1, ordinary, "Sembrar maíz, frijol y chile."]
+    [amend: strike ", frijol y chile"]
+    [amend: strike "y chile"]
+    [vote: 2 for, 1 against, passed]
+    [postpone]
+    [withdraw]
+    [vote: 2 for, 1 against, passed]
+    [amend: substitute "Sembrar sorgo."]
+    [withdraw]
+    [leave: Celia Montes] [withdraw]
+    """
+
+  stdout = """
+    acta.txt:1: 0 present; nothing is pending
+    acta.txt:1: 3 present; nothing is pending
+    acta.txt:2: 3 present; pending: M1 “Sembrar maíz, frijol y chile.”
+    acta.txt:3: 3 present; pending: amendment 1 (strike “, frijol y chile”) of M1 “Sembrar maíz, frijol y chile.”
+    acta.txt:4: 3 present; pending: amendment 2 to amendment 1 (strike “y chile”) of M1 “Sembrar maíz, frijol y chile.”
+    acta.txt:5: 3 present; pending: amendment 1 (strike “, frijol”) of M1 “Sembrar maíz, frijol y chile.”
+    acta.txt:6: 3 present; pending: the postponement of M1 “Sembrar maíz, frijol y chile.”
+    acta.txt:7: 3 present; pending: amendment 1 (strike “, frijol”) of M1 “Sembrar maíz, frijol y chile.”
+    acta.txt:8: 3 present; pending: M1 “Sembrar maíz y chile.”
+    acta.txt:9: 3 present; pending: amendment 3 (substitute “Sembrar sorgo.”) of M1 “Sembrar maíz y chile.”
+    acta.txt:10: 3 present; pending: M1 “Sembrar maíz y chile.”
+    acta.txt:11: 2 present; pending: M1 “Sembrar maíz y chile.”
+    acta.txt:11: 2 present; nothing is pending
+    REGISTER OF DECISIONS
+
+    M1 (ordinary): WITHDRAWN on 2027-01-03
+      Wording:  “Sembrar maíz y chile.”
+      As moved: “Sembrar maíz, frijol y chile.”
+      2027-01-03 acta.txt:2: moved
+      2027-01-03 acta.txt:5: amendment 2 to amendment 1 (strike “y chile”) passed
+          2 for, 1 against, 0 abstaining; 3 of 4 present; needed 2 (more than 1/2 of votes cast)
+      2027-01-03 acta.txt:7: the postponement was withdrawn
+      2027-01-03 acta.txt:8: amendment 1 (strike “, frijol”) passed
+          2 for, 1 against, 0 abstaining; 3 of 4 present; needed 2 (more than 1/2 of votes cast)
+      2027-01-03 acta.txt:10: amendment 3 (substitute “Sembrar sorgo.”) was withdrawn
+      2027-01-03 acta.txt:11: the motion was withdrawn
+
+    No flags.
+
+    """
+
+  expect run_on_acta(acta, options: "--trace") == clean(stdout)
+}
+
 test "a reader that goes away ends the tool with 141" {
   with_files(example_files(), () => {
     process = start_command("rules.txt enero.txt")

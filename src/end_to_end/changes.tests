@@ -319,3 +319,9 @@ test "a postponed motion returns under the rules as they were changed" {
   expect run_on_files([("enero.txt", enero), ("febrero.txt", febrero)], with_casting_vote())
     == flagged(stdout)
 }
+
+test "only a mark may take the casting vote away" {
+  rules = four_members.replace("votes cast\n\nkind: land", "votes cast\ntie: none\n\nkind: land")
+  acta = "[meeting: 2027-01-03] [arrive: Ana Pérez, Benito Ruiz, Celia Montes, Rosa Mora]"
+  expect run_on_acta(acta, rules) == refusal(`rules.txt:10: expected "tie: casting vote"`)
+}

@@ -148,3 +148,49 @@ test "a misspelled departure puts the rest of its meeting's votes in doubt" {
 
   expect run_on_acta(acta, four_members + "guest: Lic. Soto") == flagged(stdout)
 }
+
+test "slips and a postponement against its count are flagged, but a broken tie isn't" {
+  water = """
+    kind: agua
+    quorum: at least 3/4
+    second call quorum: none
+    majority: more than 1/2 of ballots
+    tie: casting vote
+    """
+
+  acta = """
+    [meeting: 2027-01-03, second call] Dijo \\[sic\\] el comisariado [arrive: Ana Pérez, Benito Ruiz]
+    [arrive: ANA PÉREZ] [leave: Darío Luna]
+    [motion: M1, agua, «Cercar el pozo "El Sauz".»] [vote: 1 for, 1 against, casting vote against, failed]
+    [motion: M2, agua, “Comprar una bomba.”] [postpone] [vote: 0 for, 2 against, passed]
+    [arrive: Celia Montes] [resume: M2] [vote: 1 for, 0 against, 2 abstaining, failed]
+    """
+
+  stdout = """
+    REGISTER OF DECISIONS
+
+    M1 (agua): REJECTED on 2027-01-03
+      Wording:  “Cercar el pozo "El Sauz".”
+      2027-01-03 acta.txt:3: moved
+      2027-01-03 acta.txt:3: the motion failed
+          1 for, 1 against, 0 abstaining, casting vote against; 2 of 4 present; needed 2 (more than 1/2 of ballots)
+
+    M2 (agua): REJECTED on 2027-01-03, IN DOUBT (see the flags)
+      Wording:  “Comprar una bomba.”
+      2027-01-03 acta.txt:4: moved
+      2027-01-03 acta.txt:4: the postponement failed, but is taken as recorded: passed
+          0 for, 2 against, 0 abstaining; 2 of 4 present; needed 2 (more than 1/2 of votes cast)
+      2027-01-03 acta.txt:5: resumed
+      2027-01-03 acta.txt:5: the motion failed
+          1 for, 0 against, 2 abstaining; 3 of 4 present; needed 2 (more than 1/2 of ballots)
+
+    FLAGS
+
+    acta.txt:2: ANA PÉREZ arrives, but was already present
+    acta.txt:2: Darío Luna leaves, but wasn't present
+    acta.txt:4: the postponement of M2: recorded as passed, but it failed: 0 for, 2 against, 0 abstaining; 2 of 4 present; needed 2 (more than 1/2 of votes cast)
+
+    """
+
+  expect run_on_acta(acta, four_members + water) == flagged(stdout)
+}

@@ -1,6 +1,6 @@
 // Tests, through the whole command, what a name may be and how it is told from a label.
 import server/scenarios
-import ../main { clean, four_members, refusal, run_on_acta }
+import ../main { clean, flagged, four_members, refusal, run_on_acta }
 
 with scenarios
 
@@ -83,4 +83,54 @@ test "a second mark isn't admitted as a member" {
     """
 
   expect run_on_acta(acta) == refusal(`acta.txt:2: the name "remove: Darío Luna" has a colon in it`)
+}
+
+test "labels that have the same words, spaced apart or not, name different motions" {
+  acta = """
+    [meeting: 2027-01-03] [arrive: Ana Pérez, Benito Ruiz, Celia Montes, Rosa Mora]
+    [motion: A-1, ordinary, "Aceptar a Rosa Mora."] [vote: 1 for, 2 against, failed]
+    [motion: A - 1, ordinary, "Aceptar a Pedro Gil."] [vote: 2 for, 1 against, passed]
+    [admit: Rosa Mora, by a-1]
+    [admit: Pedro Gil, by a  -  1]
+    """
+
+  stdout = """
+    REGISTER OF DECISIONS
+
+    A-1 (ordinary): REJECTED on 2027-01-03, IN DOUBT (see the flags)
+      Wording:  “Aceptar a Rosa Mora.”
+      2027-01-03 acta.txt:2: moved
+      2027-01-03 acta.txt:2: the motion failed
+          1 for, 2 against, 0 abstaining; 3 of 4 present; needed 2 (more than 1/2 of votes cast)
+
+    A - 1 (ordinary): ADOPTED on 2027-01-03
+      Wording:  “Aceptar a Pedro Gil.”
+      2027-01-03 acta.txt:3: moved
+      2027-01-03 acta.txt:3: the motion passed
+          2 for, 1 against, 0 abstaining; 3 of 4 present; needed 2 (more than 1/2 of votes cast)
+
+    CHANGES
+
+    2027-01-03 acta.txt:5: Pedro Gil admitted by A - 1; 5 on the roll
+    Roll now: Ana Pérez, Benito Ruiz, Celia Montes, Darío Luna, Pedro Gil
+
+    FLAGS
+
+    acta.txt:4: A-1: not adopted, so this change isn't made
+
+    """
+
+  expect run_on_acta(acta) == flagged(stdout)
+}
+
+test "a label is found after a hyphen in a name" {
+  acta = """
+    [meeting: 2027-01-03] [arrive: Ana Pérez, Benito Ruiz, Celia Montes, Rosa Mora]
+    [motion: M1, ordinary, "Aceptar a Rosa Mora."] [vote: 1 for, 2 against, failed]
+    [admit: Rosa Mora, por-M1]
+    """
+
+  expect run_on_acta(acta) == refusal(
+    `acta.txt:3: the name "por-M1" has the label M1 in it. To name a motion, end with ", by M1"`
+  )
 }

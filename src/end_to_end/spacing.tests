@@ -170,3 +170,132 @@ test "a sign with no word of its own doesn't move to a neighbor" {
 
   expect run_on_acta(acta) == clean(stdout)
 }
+
+test "a sign or a point keeps its own word, and doesn't take another" {
+  acta = """
+    [meeting: 2027-01-03] [arrive: Ana Pérez, Benito Ruiz, Celia Montes, Rosa Mora]
+    [motion: M1, ordinary, "Cobrar 5% anual."]
+    [amend: strike "% anual" insert "% al mes"] [vote: unanimous, passed] [vote: unanimous, passed]
+    [motion: M2, ordinary, "Pagar 500 2 veces."]
+    [amend: insert "$" after "500"] [vote: unanimous, passed] [vote: unanimous, passed]
+    [motion: M3, ordinary, "Pagar 500 al mes."]
+    [amend: insert "hasta $" after "Pagar"] [vote: unanimous, passed] [vote: unanimous, passed]
+    [motion: M4, ordinary, "Cobrar el 5%/mes."]
+    [amend: strike "el 5%" insert "un 6%"] [vote: unanimous, passed] [vote: unanimous, passed]
+    [motion: M5, ordinary, "Dar 10%. (a)5 ha serán del ejido."]
+    [amend: strike "(a)"] [vote: unanimous, passed] [vote: unanimous, passed]
+    """
+
+  stdout = """
+    REGISTER OF DECISIONS
+
+    M1 (ordinary): ADOPTED on 2027-01-03
+      Wording:  “Cobrar 5% al mes.”
+      As moved: “Cobrar 5% anual.”
+      2027-01-03 acta.txt:2: moved
+      2027-01-03 acta.txt:3: amendment 1 (strike “% anual” and insert “% al mes”) passed
+          unanimously for; 3 of 4 present
+      2027-01-03 acta.txt:3: the motion passed
+          unanimously for; 3 of 4 present
+
+    M2 (ordinary): ADOPTED on 2027-01-03
+      Wording:  “Pagar 500 $ 2 veces.”
+      As moved: “Pagar 500 2 veces.”
+      2027-01-03 acta.txt:4: moved
+      2027-01-03 acta.txt:5: amendment 1 (insert “$” after “500”) passed
+          unanimously for; 3 of 4 present
+      2027-01-03 acta.txt:5: the motion passed
+          unanimously for; 3 of 4 present
+
+    M3 (ordinary): ADOPTED on 2027-01-03
+      Wording:  “Pagar hasta $500 al mes.”
+      As moved: “Pagar 500 al mes.”
+      2027-01-03 acta.txt:6: moved
+      2027-01-03 acta.txt:7: amendment 1 (insert “hasta $” after “Pagar”) passed
+          unanimously for; 3 of 4 present
+      2027-01-03 acta.txt:7: the motion passed
+          unanimously for; 3 of 4 present
+
+    M4 (ordinary): ADOPTED on 2027-01-03
+      Wording:  “Cobrar un 6%/mes.”
+      As moved: “Cobrar el 5%/mes.”
+      2027-01-03 acta.txt:8: moved
+      2027-01-03 acta.txt:9: amendment 1 (strike “el 5%” and insert “un 6%”) passed
+          unanimously for; 3 of 4 present
+      2027-01-03 acta.txt:9: the motion passed
+          unanimously for; 3 of 4 present
+
+    M5 (ordinary): ADOPTED on 2027-01-03
+      Wording:  “Dar 10%. 5 ha serán del ejido.”
+      As moved: “Dar 10%. (a)5 ha serán del ejido.”
+      2027-01-03 acta.txt:10: moved
+      2027-01-03 acta.txt:11: amendment 1 (strike “(a)”) passed
+          unanimously for; 3 of 4 present
+      2027-01-03 acta.txt:11: the motion passed
+          unanimously for; 3 of 4 present
+
+    No flags.
+
+    """
+
+  expect run_on_acta(acta) == clean(stdout)
+}
+
+test "apostrophes, a plus and parentheses are spaced as a typist would" {
+  acta = """
+    [meeting: 2027-01-03] [arrive: Ana Pérez, Benito Ruiz, Celia Montes, Rosa Mora]
+    [motion: M1, ordinary, "Rentar K."]
+    [amend: insert "'an" after "K"] [vote: unanimous, passed] [vote: unanimous, passed]
+    [motion: M2, ordinary, "Rentar el paraje."]
+    [amend: insert "'La Loma'" after "paraje"] [vote: unanimous, passed] [vote: unanimous, passed]
+    [motion: M3, ordinary, "Pagar $500."]
+    [amend: insert "+ IVA" after "500"] [vote: unanimous, passed] [vote: unanimous, passed]
+    [motion: M4, ordinary, "Rentar el pozo (muy hondo)."]
+    [amend: strike "muy"] [vote: unanimous, passed] [vote: unanimous, passed]
+    """
+
+  stdout = """
+    REGISTER OF DECISIONS
+
+    M1 (ordinary): ADOPTED on 2027-01-03
+      Wording:  “Rentar K'an.”
+      As moved: “Rentar K.”
+      2027-01-03 acta.txt:2: moved
+      2027-01-03 acta.txt:3: amendment 1 (insert “'an” after “K”) passed
+          unanimously for; 3 of 4 present
+      2027-01-03 acta.txt:3: the motion passed
+          unanimously for; 3 of 4 present
+
+    M2 (ordinary): ADOPTED on 2027-01-03
+      Wording:  “Rentar el paraje 'La Loma'.”
+      As moved: “Rentar el paraje.”
+      2027-01-03 acta.txt:4: moved
+      2027-01-03 acta.txt:5: amendment 1 (insert “'La Loma'” after “paraje”) passed
+          unanimously for; 3 of 4 present
+      2027-01-03 acta.txt:5: the motion passed
+          unanimously for; 3 of 4 present
+
+    M3 (ordinary): ADOPTED on 2027-01-03
+      Wording:  “Pagar $500 + IVA.”
+      As moved: “Pagar $500.”
+      2027-01-03 acta.txt:6: moved
+      2027-01-03 acta.txt:7: amendment 1 (insert “+ IVA” after “500”) passed
+          unanimously for; 3 of 4 present
+      2027-01-03 acta.txt:7: the motion passed
+          unanimously for; 3 of 4 present
+
+    M4 (ordinary): ADOPTED on 2027-01-03
+      Wording:  “Rentar el pozo (hondo).”
+      As moved: “Rentar el pozo (muy hondo).”
+      2027-01-03 acta.txt:8: moved
+      2027-01-03 acta.txt:9: amendment 1 (strike “muy”) passed
+          unanimously for; 3 of 4 present
+      2027-01-03 acta.txt:9: the motion passed
+          unanimously for; 3 of 4 present
+
+    No flags.
+
+    """
+
+  expect run_on_acta(acta) == clean(stdout)
+}
