@@ -23,24 +23,20 @@ fn Wording.begins_number_at(self, at: Int) -> Bool {
   @is_number_at(at) or (@leads_at(at) and @words[at] is "." | "-" and @is_number_at(at + 1))
 }
 
-fn Wording.is_sign_at(self, at: Int) -> Bool { @words.get(at) is some("$" | "%") }
-
-// A $ or % faces the word that it touches. Like a join, that isn't stored, since an amendment can
-// take the word away or give it one.
+// A $ or % faces the word that it touches.
 fn Wording.shape_at(self, at: Size) -> Shape {
   require at < @words.size
 
-  if not @is_sign_at(at) { return @layouts[at].shape }
-  follows_word = at > 0 and not @layouts[at].has_space_before and @layouts[at - 1].shape is :plain
-  precedes_word = @layouts.get(at + 1) is some(next)
-    and not next.has_space_before
-    and (next.shape is :plain or @begins_number_at(at + 1))
+  if @layouts[at].fixed_shape is some(shape) { return shape }
+  follows_word = @is_plain_at(at - 1) and not @layouts[at].has_space_before
+  precedes_word = @layouts.get(at + 1)?.has_space_before == false
+    and (@is_plain_at(at + 1) or @begins_number_at(at + 1))
   shape_of_sign(@words[at], follows_word, precedes_word)
 }
 
-// Says that word `at` is a sign that is attached to a word, and has this shape.
+// Says that word `at` is a $ or % with this shape, which is `free` if it's attached to no word.
 fn Wording.is_sign_facing(self, at: Int, shape: Shape) -> Bool {
-  0 <= at < @words.size and @is_sign_at(at) and @shape_at(at) == shape
+  0 <= at < @words.size and @layouts[at].fixed_shape is none and @shape_at(at) == shape
 }
 
 // Says that the mark at `at` joins digits to digits or letters to letters, and not one to the
@@ -81,7 +77,7 @@ fn Splice.has_lost_its_word(self, at: Size) -> Bool {
     @beneath.is_sign_facing(at, :closing)
   }
 
-  faced_struck_words and @beneath.layouts[@start..@end].any(layout => layout.shape is :plain)
+  faced_struck_words and @beneath.layouts[@start..@end].any(layout => layout.fixed_shape == :plain)
 }
 
 // A lone sign at an end of the new words is attached only if it replaces a sign that was, or if it
@@ -125,7 +121,7 @@ pub fn Wording.spliced(
   require start <= end <= @words.size
   claim result.words == @words[..start] + new.words + @words[end..]
   claim every at, was in @layouts[..start] + new.layouts + @layouts[end..] {
-    result.layouts[at].shape == was.shape
+    result.layouts[at].fixed_shape == was.fixed_shape
       and (at == start or at == start + new.words.size or result.layouts[at] == was)
   }
 

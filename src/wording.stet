@@ -13,7 +13,9 @@ pub type Wording { pub readonly words: List<Text>, layouts: List<Layout> }
 
 pub Wording is Equal
 
-data Layout { shape: Shape, has_space_before: Bool }
+// A $ or % has no fixed shape, since an amendment can take its word away or give it one. `shape_at`
+// gives the shape of any word.
+data Layout { fixed_shape: Shape?, has_space_before: Bool }
 
 // An opening mark sticks to the word after it, and a closing mark to the word before it. A free
 // one, like the sign in "500 + IVA", sticks to neither, and a loose one keeps the spaces it finds.
@@ -22,8 +24,8 @@ type Shape = plain | opening | closing | free | loose
 // A straight quote, an apostrophe or a dash could face either way, so it goes by the words that
 // it's attached to. All apostrophes are shaped alike, since their spacing decides which words they
 // join.
-table shape_of_mark(mark: Char, follows_word: Bool, precedes_word: Bool) -> Shape {
-  '$' or '%'                             | _        | _     => :free  // See `shape_at`.
+table shape_of_mark(mark: Char, follows_word: Bool, precedes_word: Bool) -> Shape? {
+  '$' or '%'                             | _        | _     => none
   '(' or '[' or '¿' or '¡' or '«' or '“' or '‘' | _ | _     => :opening
   ')' or ']' or '?' or '!' or '»' or '”' | _        | _     => :closing
   '.' or ',' or ';' or ':' or '…'        | _        | _     => :closing
@@ -45,8 +47,8 @@ pub fn Wording.new(text: Str) -> Wording {
   var words = List<Text>(), layouts = List<Layout>()
   composed = unicode.nfc(text)
   for run in unicode.words(composed) {
-    for at, (word, shape) in split_off_punctuation(run) {
-      layouts.push(Layout { shape, has_space_before: at == 0 and not words.is_empty() })
+    for at, (word, fixed_shape) in split_off_punctuation(run) {
+      layouts.push(Layout { fixed_shape, has_space_before: at == 0 and not words.is_empty() })
       words.push(word)
     }
   }
@@ -56,7 +58,7 @@ pub fn Wording.new(text: Str) -> Wording {
   for at in reverse 0..wording.words.size {
     if not is_apostrophe(wording.words[at]) { continue }
     if not wording.leads_at(at) { break }
-    if wording.layouts[at].shape is :opening { wording.layouts[at].shape = :closing }
+    if wording.layouts[at].fixed_shape == :opening { wording.layouts[at].fixed_shape = :closing }
   }
 
   wording
@@ -65,11 +67,11 @@ pub fn Wording.new(text: Str) -> Wording {
 pub fn Wording.empty() -> Wording { Wording { words: [], layouts: [] } }
 
 // Splits text that has no spaces in it.
-fn split_off_punctuation(run: Str) -> List<(Text, Shape)> {
+fn split_off_punctuation(run: Str) -> List<(Text, Shape?)> {
   chars = run.char_list()
   first_plain = chars.find_where(is_plain)
   last_plain = chars.find_last_where(is_plain)
-  var words = List<(Text, Shape)>(), is_in_word = false
+  var words = List<(Text, Shape?)>(), is_in_word = false
   for at, c in chars {
     if is_plain(c) {
       if not is_in_word { words.push(("", :plain)) }
@@ -97,21 +99,22 @@ pub fn Wording.text(self) -> Text {
   text
 }
 
+fn Wording.is_plain_at(self, at: Int) -> Bool {
+  0 <= at < @words.size and @layouts[at].fixed_shape == :plain
+}
+
 // Says that word `at` is a joining mark with letters or digits right after it, as in .5 or ’27.
 fn Wording.leads_at(self, at: Int) -> Bool {
   0 <= at < @words.size - 1
     and (@words[at] is "." | "," | ":" | "/" | "-" or is_apostrophe(@words[at]))
-    and @layouts[at + 1].shape is :plain
+    and @is_plain_at(at + 1)
     and not @layouts[at + 1].has_space_before
 }
 
 // Says that word `at` is a mark that joins the letters or digits on its two sides, as in 1,500.50,
 // 10:30 or k'an.
 fn Wording.joins_at(self, at: Int) -> Bool {
-  at > 0
-    and @leads_at(at)
-    and @layouts[at - 1].shape is :plain
-    and not @layouts[at].has_space_before
+  @leads_at(at) and @is_plain_at(at - 1) and not @layouts[at].has_space_before
 }
 
 fn Wording.is_number_at(self, at: Int) -> Bool {
