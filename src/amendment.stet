@@ -74,7 +74,7 @@ pub fn Amendment.applied_to(self, beneath: Wording) -> Wording {
     }
     :insert_after(phrase) => {
       end = beneath.locate(phrase) + phrase.words.size
-      beneath.spliced(end, end, @wording, may_complete: true)
+      beneath.spliced(end, end, @wording, quotes_word_before: true)
     }
     :insert_before(phrase) => {
       at = beneath.locate(phrase)

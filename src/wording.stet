@@ -3,8 +3,9 @@
 // "500" isn't found there, nor "5" in ".5". Joins aren't stored, since an amendment can make a new
 // one.
 //
-// This file splits text into words. Its two parts find phrases, and space an amendment's seams.
-part phrases, seams
+// This file splits text into words. Its part `phrases` finds them, and `seams` and `shapes` space
+// the words that an amendment puts in.
+part phrases, seams, shapes
 
 import unicode
 
