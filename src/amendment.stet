@@ -1,7 +1,7 @@
 // What an amendment does to the wording beneath it.
 import ./wording { Wording, is_only_at }
 
-pub type Change =
+pub type Operation =
   | strike            // its own words
   | replace(Wording)  // this phrase, by its own words
   | insert_after(Wording)
@@ -11,7 +11,7 @@ pub type Change =
 
 // An amendment to this one changes its `wording`: the words that it would put in, or for a plain
 // `strike`, the words that it would take out.
-pub data Amendment { change: Change, wording: Wording }
+pub data Amendment { operation: Operation, wording: Wording }
 
 // Says that `after` is `before` with `new` where `phrase` was, and that it was in just one place.
 pub spec fn swaps(before: Wording, phrase: Wording, new: [Text], after: Wording) -> Bool {
@@ -37,7 +37,7 @@ spec fn inserts(
 
 pub spec fn amends(amendment: Amendment, before: Wording, after: Wording) -> Bool {
   own = amendment.wording.words
-  match amendment.change {
+  match amendment.operation {
     :strike => swaps(before, amendment.wording, [], after)
     :replace(phrase) => swaps(before, phrase, own, after)
     :insert_after(phrase) => inserts(before, phrase, phrase.words.size, own, after)
@@ -48,7 +48,7 @@ pub spec fn amends(amendment: Amendment, before: Wording, after: Wording) -> Boo
 }
 
 pub spec fn fits(amendment: Amendment, beneath: Wording) -> Bool {
-  match amendment.change {
+  match amendment.operation {
     :strike => any at in 0..beneath.words.size { is_only_at(beneath, amendment.wording, at) }
     :replace(phrase)
       | :insert_after(phrase)
@@ -63,7 +63,7 @@ pub fn Amendment.applied_to(self, beneath: Wording) -> Wording {
   claim succeeds == fits(self, beneath)
   claim if succeeds { amends(self, beneath, result) }
 
-  match @change {
+  match @operation {
     :strike => {
       at = beneath.locate(@wording)
       beneath.spliced(at, at + @wording.words.size, Wording.empty())

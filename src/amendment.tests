@@ -1,7 +1,7 @@
 import sim
 
-fn amended(text: Str, take change: Change, own: Str) -> Text {
-  Amendment { change, wording: Wording(own) }.applied_to(Wording(text)).text()
+fn amended(text: Str, take operation: Operation, own: Str) -> Text {
+  Amendment { operation, wording: Wording(own) }.applied_to(Wording(text)).text()
 }
 
 const motion = "Reparar el camino viejo."
@@ -24,11 +24,11 @@ test "an amendment whose words aren't in one place doesn't fit" {
 }
 
 test "a number that an amendment completes is one word to the next" {
-  cents = Amendment { change: :insert_after(Wording("500")), wording: Wording(".50") }
-  raise = Amendment { change: :replace(Wording("500.50")), wording: Wording("600") }
+  cents = Amendment { operation: :insert_after(Wording("500")), wording: Wording(".50") }
+  raise = Amendment { operation: :replace(Wording("500.50")), wording: Wording("600") }
   once = cents.applied_to(Wording("Pagar $500 hoy."))
   expect raise.applied_to(once).text() == "Pagar $600 hoy."
-  expect Amendment { change: :strike, wording: Wording("50") }.applied_to(once) fails :missing
+  expect Amendment { operation: :strike, wording: Wording("50") }.applied_to(once) fails :missing
 
   twice = cents.applied_to(Wording("Pagar $500 hoy y $500.50 mañana."))
   expect twice.text() == "Pagar $500.50 hoy y $500.50 mañana."
@@ -132,7 +132,7 @@ test "an inserted sign attaches to a number, unless it is a $ that follows one t
 
 test "an amendment may have lost all of its own words" {
   expect amended(motion, :replace(Wording("viejo")), "") == "Reparar el camino."
-  expect amended(motion, each(Change.add, :insert_after(Wording("el"))), "") == motion
+  expect amended(motion, each(Operation.add, :insert_after(Wording("el"))), "") == motion
   expect amended(motion, :strike, "") fails :missing
 }
 
@@ -154,10 +154,11 @@ test "an amended wording is matched just as if it had been moved that way" (roun
   var wording = jumble(8)
   for _ in 0..rounds % 16 {
     (named, own) = (jumble(2), jumble(3))
-    changes = changes_naming(named)
-    wording = Amendment { change: changes[Sim.below(changes.size)], wording: own }.applied_to(
-      wording
-    ) catch _ {
+    operations = operations_naming(named)
+    wording = Amendment {
+      operation: operations[Sim.below(operations.size)],
+      wording: own,
+    }.applied_to(wording) catch _ {
       continue
     }
 
@@ -177,7 +178,7 @@ fn retyped(wording: Wording) -> Wording {
   )
 }
 
-fn changes_naming(named: Wording) -> List<Change> {
+fn operations_naming(named: Wording) -> List<Operation> {
   [:strike, :replace(named), :insert_after(named), :insert_before(named), :add]
 }
 
@@ -192,14 +193,17 @@ test "which apostrophe was typed never changes where words are found" (rounds: u
     expect place_of(mixed, mixed_named) == place_of(curly, named)
     expect place_of(mixed, mixed_own) == place_of(curly, own)
 
-    curly = Amendment { change: changes_naming(named)[verb], wording: own }.applied_to(
+    curly = Amendment { operation: operations_naming(named)[verb], wording: own }.applied_to(
       curly
     ) catch _ {
       continue
     }
 
-    mixed =
-      Amendment { change: changes_naming(mixed_named)[verb], wording: mixed_own }.applied_to(mixed)
+    mixed = Amendment {
+      operation: operations_naming(mixed_named)[verb],
+      wording: mixed_own,
+    }.applied_to(mixed)
+
     expect mixed.text().replace("'", "’").replace("´", "’") == curly.text()
   }
 }
@@ -215,7 +219,7 @@ test "an amendment leaves whole the words beyond a space" (is_on_the_left: Bool,
     (_, false) => (right, "{left}{named} {right}")
   }
 
-  change: Change = match verb {
+  operation: Operation = match verb {
     "strike" => :strike
     "replace" => :replace(Wording(named))
     "insert" if is_on_the_left => :insert_before(Wording(named))
@@ -223,8 +227,8 @@ test "an amendment leaves whole the words beyond a space" (is_on_the_left: Bool,
     else => :add
   }
 
-  own = if change is :strike { copy named } else { jumble(3).text() }
-  expect Wording(amended(beneath, change, own)).locate(Wording(kept)) succeeds
+  own = if operation is :strike { copy named } else { jumble(3).text() }
+  expect Wording(amended(beneath, operation, own)).locate(Wording(kept)) succeeds
 }
 
 test "striking a space with other words leaves whole the words on both sides" (_round: u16) {
@@ -264,15 +268,15 @@ test "an amendment of whole items reads as if the result had been typed" (_round
   (before, own, after) = (spaced_items(0), spaced_items(1), spaced_items(0))
   (opening, closing) = (sim.one_of(["", "(", "¿"]), sim.one_of(["", ".", ")", ","]))
   named: List<Text> = ["z"]
-  (change, middle) = match Sim.below(4) {
-    0 => (Change.strike, List<Text>())
-    1 => (Change.replace(Wording("z")), own)
-    2 => (Change.insert_before(Wording("z")), own + named)
-    else => (Change.insert_after(Wording("z")), named + own)
+  (operation, middle) = match Sim.below(4) {
+    0 => (Operation.strike, List<Text>())
+    1 => (Operation.replace(Wording("z")), own)
+    2 => (Operation.insert_before(Wording("z")), own + named)
+    else => (Operation.insert_after(Wording("z")), named + own)
   }
 
   beneath = "{opening}{(before + named + after).join(" ")}{closing}"
-  expect amended(beneath, change, (if change is :strike { named } else { own }).join(" "))
+  expect amended(beneath, operation, (if operation is :strike { named } else { own }).join(" "))
     == "{opening}{(before + middle + after).join(" ")}{closing}"
 }
 
@@ -297,20 +301,20 @@ test "a sign is attached only to its own word, or to a number that it's inserted
   for name in ["x", "y", "z"] {
     at = items.find_where(item => item.contains(name)) else panic("no other amendment names it")
     (item, own) = (Wording(items[at]), items_with_signs(1))
-    var amendment = Amendment { change: :replace(item), wording: Wording(own.join(" ")) }
+    var amendment = Amendment { operation: :replace(item), wording: Wording(own.join(" ")) }
     var new = own, start = at, end = at + 1
     match Sim.below(4) {
       0 => {}
       1 => {
-        amendment = Amendment { change: :strike, wording: Wording(name) }
+        amendment = Amendment { operation: :strike, wording: Wording(name) }
         new = if items[at] == name { [] } else { [items[at].replace(name, "")] }
       }
       2 => {
-        amendment.change = :insert_before(item)
+        amendment.operation = :insert_before(item)
         end = at
       }
       else => {
-        amendment.change = :insert_after(item)
+        amendment.operation = :insert_after(item)
         start = at + 1
       }
     }

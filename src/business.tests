@@ -10,7 +10,7 @@ fn fee() -> Business {
 }
 
 fn Business.move_discount(edit self) {
-  @move_amendment(Amendment { change: :replace(Wording("500")), wording: Wording("300") })
+  @move_amendment(Amendment { operation: :replace(Wording("500")), wording: Wording("300") })
 }
 
 // Nine members are present, and three vote against.

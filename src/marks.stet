@@ -1,7 +1,7 @@
 // Reads what each mark says.
 import time { Date }
 import unicode
-import ./amendment { Amendment, Change }
+import ./amendment { Amendment, Operation }
 import ./bylaws
 import ./labels { words_of }
 import ./majority { Call, Count, RuleSetting, Side, Tally }
@@ -176,18 +176,21 @@ fn parse_amendment(details: Str) -> Amendment? {
 
   frame = outline.frame.lower_ascii().replace(",", " ").words().list().join(" ")
   match (frame, quoted) {
-    (`strike "`, [wording]) => Amendment { change: :strike, wording }
+    (`strike "`, [wording]) => Amendment { operation: :strike, wording }
     (`strike " insert "` | `strike " and insert "`, [phrase, wording]) => Amendment {
-      change: :replace(phrase),
+      operation: :replace(phrase),
       wording,
     }
-    (`insert " after "`, [wording, phrase]) => Amendment { change: :insert_after(phrase), wording }
+    (`insert " after "`, [wording, phrase]) => Amendment {
+      operation: :insert_after(phrase),
+      wording,
+    }
     (`insert " before "`, [wording, phrase]) => Amendment {
-      change: :insert_before(phrase),
+      operation: :insert_before(phrase),
       wording,
     }
-    (`add "`, [wording]) => Amendment { change: :add, wording }
-    (`substitute "`, [wording]) => Amendment { change: :substitute, wording }
+    (`add "`, [wording]) => Amendment { operation: :add, wording }
+    (`substitute "`, [wording]) => Amendment { operation: :substitute, wording }
     else => none
   }
 }

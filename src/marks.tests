@@ -55,17 +55,17 @@ test "a motion keeps the commas and colons in its wording" {
 }
 
 test "each form of amendment" {
-  (text, change) = each(
-    (`strike "A"`, Change.strike),
-    (`strike "B" insert "A"`, Change.replace(Wording("B"))),
-    (`Strike «B», and insert «A»`, Change.replace(Wording("B"))),
-    (`insert "A" after "B"`, Change.insert_after(Wording("B"))),
-    (`insert "A" before "B"`, Change.insert_before(Wording("B"))),
-    (`add "A"`, Change.add),
-    (`substitute "A"`, Change.substitute),
+  (text, operation) = each(
+    (`strike "A"`, Operation.strike),
+    (`strike "B" insert "A"`, Operation.replace(Wording("B"))),
+    (`Strike «B», and insert «A»`, Operation.replace(Wording("B"))),
+    (`insert "A" after "B"`, Operation.insert_after(Wording("B"))),
+    (`insert "A" before "B"`, Operation.insert_before(Wording("B"))),
+    (`add "A"`, Operation.add),
+    (`substitute "A"`, Operation.substitute),
   )
 
-  expect event("amend: {text}") == :amend(Amendment { change, wording: Wording("A") })
+  expect event("amend: {text}") == :amend(Amendment { operation, wording: Wording("A") })
 }
 
 test "a vote reads back as it was written" (tally: Tally, is_recorded_as_passed: Bool) {

@@ -239,7 +239,7 @@ fn amended(beneath: Str, layer: Layer) -> (Text?, Str) {
 }
 
 // Gives the amendment as both the minutes and the register word it.
-fn Layer.change(self) -> Text {
+fn Layer.operation(self) -> Text {
   match @verb {
     "replace" => "strike {quoted(@named)} and insert {quoted(@own)}"
     "after" | "before" => "insert {quoted(@own)} {@verb} {quoted(@named)}"
@@ -249,7 +249,7 @@ fn Layer.change(self) -> Text {
 
 fn Item.amendment(self, level: Size) -> Text {
   parent = if level > 1 { " to amendment {@layers[level - 1].number}" } else { "" }
-  "amendment {@layers[level].number}{parent} ({@layers[level].change()})"
+  "amendment {@layers[level].number}{parent} ({@layers[level].operation()})"
 }
 
 fn Item.question(self) -> Text {
@@ -452,7 +452,7 @@ fn Model.amend(edit self, at: Size) {
   named = phrase_for(@items[at].layers[@items[at].layers.size - 1].own)
   own = if verb == "strike" { copy named } else { letters(3) }
   layer = Layer { verb, own, named, number: @items[at].amendments_moved }
-  @minutes.push("[amend: {layer.change()}]")
+  @minutes.push("[amend: {layer.operation()}]")
   @items[at].layers.push(layer)
 }
 

@@ -52,7 +52,7 @@ pub spec fn applies_last(before: Motion, after: Motion) -> Bool {
       was = before.amendments[at]
       kept.number == was.number
         and kept.parent == was.parent
-        and identical(kept.amendment.change, was.amendment.change)
+        and identical(kept.amendment.operation, was.amendment.operation)
     }
 }
 

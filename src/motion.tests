@@ -1,5 +1,5 @@
 fn swap_words(struck: Str, inserted: Str) -> Amendment {
-  Amendment { change: :replace(Wording(struck)), wording: Wording(inserted) }
+  Amendment { operation: :replace(Wording(struck)), wording: Wording(inserted) }
 }
 
 test "an amendment to an amendment reaches the motion only if both pass" {
@@ -22,8 +22,8 @@ test "an amendment to an amendment reaches the motion only if both pass" {
 
 test "amending a plain strike changes what is struck" {
   var motion = Motion(Wording("Sembrar maíz, frijol y chile."))
-  motion.move_amendment(Amendment { change: :strike, wording: Wording(", frijol y chile") })
-  motion.move_amendment(Amendment { change: :strike, wording: Wording("y chile") })
+  motion.move_amendment(Amendment { operation: :strike, wording: Wording(", frijol y chile") })
+  motion.move_amendment(Amendment { operation: :strike, wording: Wording("y chile") })
   expect motion.settle_amendment(true) is none
   expect motion.settle_amendment(true) is none
   expect motion.wording.text() == "Sembrar maíz y chile."

@@ -81,9 +81,9 @@ fn entry(business: Business, is_in_doubt: Bool) -> Text {
 // The wording is never wrapped, so that it can be copied exactly.
 fn quoted(wording: Wording) -> Text { "“{wording.text()}”" }
 
-fn describe_change(amendment: Amendment) -> Text {
+fn describe_operation(amendment: Amendment) -> Text {
   own = quoted(amendment.wording)
-  match amendment.change {
+  match amendment.operation {
     :strike => "strike {own}"
     :replace(phrase) => "strike {quoted(phrase)} and insert {own}"
     :insert_after(phrase) => "insert {own} after {quoted(phrase)}"
@@ -95,7 +95,7 @@ fn describe_change(amendment: Amendment) -> Text {
 
 fn describe_amendment(numbered: Numbered) -> Text {
   parent = if numbered.parent is some(number) { " to amendment {number}" } else { "" }
-  "amendment {numbered.number}{parent} ({describe_change(numbered.amendment)})"
+  "amendment {numbered.number}{parent} ({describe_operation(numbered.amendment)})"
 }
 
 fn describe_question(question: Question) -> Text {
