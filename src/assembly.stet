@@ -1,4 +1,6 @@
-// Follows the marks in order, keeping track of who is present and which question is pending.
+// Follows the marks in order. It keeps track of who is present, of each motion and which question
+// is pending, and of the changes to the roll and the rules. It flags what the secretary should
+// check, and refuses a mark that is out of order.
 part procedure
 
 import time { Date }
@@ -9,7 +11,7 @@ import ./majority {
   Call, Outcome, Room, Rule, RuleSetting, Tally, has_stray_casting_vote, is_overcounted, is_quorate,
   passes, reaches,
 }
-import ./marks { Event, Mark, Proposal, Revision, Vote }
+import ./marks { Change, Event, Mark, Proposal, Vote }
 import ./motion { applies_last, drops_last, reads_the_same, stacks }
 import ./place { Place }
 import ./poll { Fault, Poll }
@@ -19,7 +21,7 @@ import ./wording { Misfit }
 pub data Subject { label: Text, question: Question }
 
 pub type Concern =
-  | attendance(Text, Slip)
+  | slip(name: Text, Slip)  // in an arrival, a departure, an admission or a removal
   | count(Subject, Poll, Fault)
   | wording(Subject, Misfit)
   | undecided(label: Text)
@@ -28,14 +30,14 @@ pub type Concern =
 // Something that the secretary should check. Unlike a Mistake, it doesn't stop the register.
 pub data Flag { place: Place, concern: Concern }
 
-// `members` is the size of the roll just afterwards.
-pub type Effect =
+// The register's line for a Change that was made. A mark has one for each person whom it admitted
+// or removed. `members` is the size of the roll just afterwards.
+pub data ChangeEntry { stamp: Stamp, by_label: Text?, made: ChangeMade }
+
+pub type ChangeMade =
   | admitted(name: Text, members: Size)
   | removed(name: Text, members: Size)
   | rule_changed(kind: Text, setting: Text)
-
-// A change to the roll or the rules that was made.
-pub data Change { stamp: Stamp, by_label: Text?, effect: Effect }
 
 type Passage = arrival | departure
 
@@ -49,7 +51,7 @@ pub type Assembly {
   positions: Map<NameKey, Size> = Map(),      // of each label in `motions`
   labels: Labels = Labels(),                  // the same, to find one inside a name
   floor: Size? = none,                        // the position of the motion that is being discussed
-  pub readonly changes: List<Change> = [],
+  pub readonly changes: List<ChangeEntry> = [],
   flags: List<Flag> = [],  // on the marks so far. See `final_flags`.
 }
   claim if @floor is some(at) { at < @motions.size and @motions[at].status is :pending }
@@ -110,7 +112,7 @@ pub fn Assembly.follow(edit self, mark: Mark) {
   spec outcome = earlier.outcome_of(mark.event)
   spec has_passed = outcome == :passed
   spec first_new = earlier.flags.size
-  spec made = earlier.revision_made(mark.event)
+  spec made = earlier.change_to_make(mark.event)
 
   // A mark is accepted just when it's in order, and one that's refused changes nothing.
   claim succeeds == earlier.is_in_order(mark.event)
@@ -153,7 +155,7 @@ pub fn Assembly.follow(edit self, mark: Mark) {
   }
 
   // Nobody gains or loses a vote, and no rule changes, by a motion that the assembly didn't adopt.
-  claim if mark.event is :revise(_, some(label)) {
+  claim if mark.event is :change(_, some(label)) {
     (identical(@roll, earlier.roll) and identical(@rules, earlier.rules))
       or any business in earlier.motions {
         is_labeled(business, label) and business.status is :adopted
@@ -248,7 +250,7 @@ pub fn Assembly.follow(edit self, mark: Mark) {
   }
 
   // A change whose motion isn't adopted gets one flag, which is about that motion.
-  claim if succeeds and mark.event is :revise(_, some(label)) and made is none {
+  claim if succeeds and mark.event is :change(_, some(label)) and made is none {
     @flags.size == first_new + 1
       and @flags[first_new].concern is :not_adopted(as_moved)
       and any business in earlier.motions {
@@ -257,10 +259,10 @@ pub fn Assembly.follow(edit self, mark: Mark) {
   }
 
   // Any other mark is flagged only for a slip in its names, which is about no motion.
-  spec is_barred = mark.event is :revise(_, _) and made is none
+  spec is_barred = mark.event is :change(_, _) and made is none
   claim if succeeds and mark.event is not :vote(_) and not is_barred {
     (@flags.size > first_new) == earlier.has_slip(mark.event)
-      and every new in first_new..@flags.size { @flags[new].concern is :attendance(_, _) }
+      and every new in first_new..@flags.size { @flags[new].concern is :slip(_, _) }
   }
 
   claim every new in first_new..@flags.size { @flags[new].place == mark.place }
@@ -280,7 +282,7 @@ pub fn Assembly.follow(edit self, mark: Mark) {
     :vote(vote) => @vote(vote, place)
     :withdraw => @withdraw(place)
     :resume(label) => @resume(label, place)
-    :revise(revision, by_label) => @revise(revision, by_label, place)
+    :change(change, by_label) => @follow_change(change, by_label, place)
   }
 }
 
@@ -313,7 +315,7 @@ fn take_attendance(edit roll: Roll, passage: Passage, names: [Text], place: Plac
     == (before.is_uncertain or (passage is :departure and names_a_stranger(before, names)))
 
   claim (result.size > 0) == any at in 0..names.size { slips_at(before, passage, names, at) }
-  claim every flag in result { flag.place == place and flag.concern is :attendance(_, _) }
+  claim every flag in result { flag.place == place and flag.concern is :slip(_, _) }
 
   var flags = List<Flag>()
   for at, name in names {
@@ -331,9 +333,7 @@ fn take_attendance(edit roll: Roll, passage: Passage, names: [Text], place: Plac
       :departure => roll.leave(NameKey(name))
     }
 
-    if slip is some(reason) {
-      flags.push(Flag { place, concern: :attendance(name, reason) })
-    }
+    if slip is some(reason) { flags.push(Flag { place, concern: :slip(name, reason) }) }
   }
 
   flags
@@ -447,9 +447,9 @@ fn Assembly.check_names_hide_no_motion(self, names: [Text], place: Place) {
   }
 }
 
-fn Assembly.revise(edit self, revision: Revision, by_label: Text?, place: Place) {
+fn Assembly.follow_change(edit self, change: Change, by_label: Text?, place: Place) {
   // These mistakes are refused even if the change wouldn't be made.
-  match revision {
+  match change {
     :admit(names) | :remove(names) => @check_names_hide_no_motion(names, place)
     :rule(kind, _, _) => _ = @rule_for(kind, place)
   }
@@ -465,12 +465,12 @@ fn Assembly.revise(edit self, revision: Revision, by_label: Text?, place: Place)
   }
 
   stamp = @stamp(place)
-  match revision {
+  match change {
     :admit(names) => @admit(names, as_moved, stamp)
     :remove(names) => @remove(names, as_moved, stamp)
     :rule(kind, setting, as_marked) => {
       @rules[NameKey(kind)].set(setting)
-      @changes.push(Change { stamp, by_label: as_moved, effect: :rule_changed(kind, as_marked) })
+      @changes.push(ChangeEntry { stamp, by_label: as_moved, made: :rule_changed(kind, as_marked) })
     }
   }
 }
@@ -489,9 +489,9 @@ fn Assembly.admit(edit self, names: [Text], by_label: Text?, stamp: Stamp) {
     invariant @changes.size - old @changes.size == @roll.members.size - before.members.size
 
     if @roll.admit(name) is some(slip) {
-      @flags.push(Flag { place: stamp.place, concern: :attendance(name, slip) })
+      @flags.push(Flag { place: stamp.place, concern: :slip(name, slip) })
     } else {
-      @changes.push(Change { stamp, by_label, effect: :admitted(name, @roll.members.size) })
+      @changes.push(ChangeEntry { stamp, by_label, made: :admitted(name, @roll.members.size) })
     }
   }
 }
@@ -515,9 +515,9 @@ fn Assembly.remove(edit self, names: [Text], by_label: Text?, stamp: Stamp) {
     invariant @changes.size - old @changes.size == before.members.size - @roll.members.size
 
     if @roll.remove(NameKey(name)) is some(slip) {
-      @flags.push(Flag { place: stamp.place, concern: :attendance(name, slip) })
+      @flags.push(Flag { place: stamp.place, concern: :slip(name, slip) })
     } else {
-      @changes.push(Change { stamp, by_label, effect: :removed(name, @roll.members.size) })
+      @changes.push(ChangeEntry { stamp, by_label, made: :removed(name, @roll.members.size) })
     }
   }
 }

@@ -43,7 +43,7 @@ fn summary(minutes: Str) -> Text {
   motions =
     assembly.motions.map(business => "{business.status.name} {business.motion.wording.text()}")
   flags = assembly.flags.map(flag => match flag.concern {
-    :attendance(name, slip) => "{name} {slip.name}"
+    :slip(name, slip) => "{name} {slip.name}"
     :count(subject, _, fault) => "{subject.label} {fault.name}"
     :wording(subject, misfit) => "{subject.label} {misfit.name}"
     :undecided(label) => "{label} undecided"

@@ -17,7 +17,7 @@ pub type Voting = counted(Tally) | unanimous
 pub data Vote { voting: Voting, is_recorded_as_passed: Bool }
 
 // A change to the roll or the rules, which holds from its mark on.
-pub type Revision =
+pub type Change =
   | admit(List<Text>)
   | remove(List<Text>)
   | rule(kind: Text, RuleSetting, as_marked: Text)
@@ -32,7 +32,7 @@ pub type Event =
   | vote(Vote)
   | withdraw
   | resume(Text)
-  | revise(Revision, by_label: Text?)
+  | change(Change, by_label: Text?)
 
 pub data Mark { place: Place, event: Event }
 
@@ -105,7 +105,7 @@ fn parse_details(keyword: Keyword, details: Str, place: Place) -> Event? {
     :admit | :remove => {
       (names, label) = try parse_names_and_label(details)
       for name in names { check_name(keyword, name, place) }
-      :revise(if keyword is :admit { :admit(names) } else { :remove(names) }, label)
+      :change(if keyword is :admit { :admit(names) } else { :remove(names) }, label)
     }
     :rule => parse_rule(details, place)
   }
@@ -144,7 +144,7 @@ fn parse_rule(details: Str, place: Place) -> Event? {
   label = try parse_label(last)
   lowered = as_marked.lower_ascii()
   (name, some(value)) = lowered.cut(':') else return none
-  :revise(:rule(kind, bylaws.parse_setting(name.trim(), value.trim(), place), as_marked), label)
+  :change(:rule(kind, bylaws.parse_setting(name.trim(), value.trim(), place), as_marked), label)
 }
 
 fn parse_meeting(details: Str) -> Event? {

@@ -19,8 +19,8 @@ test "meetings, attendance and procedure" {
 }
 
 test "a change to the roll may name a motion" {
-  expect event("admit: Abby, Byron Paz") == :revise(:admit(["Abby", "Byron Paz"]), none)
-  expect event("Remove: Ana,\n By  Acuerdo 5") == :revise(:remove(["Ana"]), "Acuerdo 5")
+  expect event("admit: Abby, Byron Paz") == :change(:admit(["Abby", "Byron Paz"]), none)
+  expect event("Remove: Ana,\n By  Acuerdo 5") == :change(:remove(["Ana"]), "Acuerdo 5")
 }
 
 test "a rule mark takes each setting of the rules file, and keeps how it was written" {
@@ -33,7 +33,7 @@ test "a rule mark takes each setting of the rules file, and keeps how it was wri
     ("tie: None", RuleSetting.tie(false)),
   )
 
-  expect event("rule: Uso Común, {text}, by M5") == :revise(:rule("Uso Común", setting, text), "M5")
+  expect event("rule: Uso Común, {text}, by M5") == :change(:rule("Uso Común", setting, text), "M5")
 }
 
 test "a rule mark with a bad setting is refused" {

@@ -399,7 +399,7 @@ fn Model.change_rule(edit self, motion: Size) {
 }
 
 // Mostly names an adopted motion, if it names any, since few random ones would be.
-fn Model.revise(edit self) {
+fn Model.draw_change(edit self) {
   var motion: Size? = none
   if not @items.is_empty() and Sim.below(4) > 0 {
     adopted = @items.find_last_where(item => item.status == "adopted")
@@ -636,7 +636,7 @@ fn Model.trace(self) -> Text {
 fn compare_with_model(steps: u8, has_changes: Bool) {
   var model = Model {}, expected_trace: List<Text> = [model.trace()]
   for _ in 0..steps {
-    if has_changes and Sim.below(5) == 0 { model.revise() } else { model.step() }
+    if has_changes and Sim.below(5) == 0 { model.draw_change() } else { model.step() }
     expected_trace.push(model.trace())
   }
 

@@ -46,17 +46,17 @@ spec fn Assembly.is_in_order(self, event: Event) -> Bool {
     :resume(label) => is_floor_free and any business in @motions {
       is_labeled(business, label) and business.status is :postponed | :unfinished
     }
-    :revise(revision, by_label) => {
+    :change(change, by_label) => {
       is_moved = if by_label is some(label) {
         any business in @motions { is_labeled(business, label) }
       } else {
         true
       }
 
-      is_moved and match revision {
+      is_moved and match change {
         :admit(names) => not @hides_a_motion(names)
         :remove(names) => not @hides_a_motion(names)
-          and (@revision_made(event) is none
+          and (@change_to_make(event) is none
             or any person, _ in @roll.members { not is_named(names, person) })
         :rule(kind, _, _) => @rules.has(NameKey(kind))
       }
@@ -65,14 +65,14 @@ spec fn Assembly.is_in_order(self, event: Event) -> Bool {
 }
 
 // Gives the event's change to the roll or the rules, unless it names a motion that isn't adopted.
-spec fn Assembly.revision_made(self, event: Event) -> Revision? {
-  :revise(revision, by_label) = event else return none
-  label = by_label else return revision
+spec fn Assembly.change_to_make(self, event: Event) -> Change? {
+  :change(change, by_label) = event else return none
+  label = by_label else return change
   is_adopted = any business in @motions {
     is_labeled(business, label) and business.status is :adopted
   }
 
-  if is_adopted { revision } else { none }
+  if is_adopted { change } else { none }
 }
 
 spec fn changes_one_setting(
@@ -157,7 +157,7 @@ spec fn takes_effect(event: Event, outcome: Outcome?, was: Business, now: Busine
         else => now.status is :void
       }
     }
-    :arrive(_) | :leave(_) | :motion(_) | :resume(_) | :revise(_, _) => identical(was, now)
+    :arrive(_) | :leave(_) | :motion(_) | :resume(_) | :change(_, _) => identical(was, now)
   }
 }
 
@@ -184,7 +184,7 @@ spec fn has_wording_flag(flags: [Flag], first: Size) -> Bool {
 // Says that the flag is on this motion, on an amendment to it or on its postponement.
 pub spec fn is_about(flag: Flag, label: Str) -> Bool {
   match flag.concern {
-    :attendance(_, _) => false
+    :slip(_, _) => false
     :count(subject, _, _) => subject.label == label
     :wording(subject, _) => subject.label == label
     :undecided(named) | :not_adopted(named) => named == label
@@ -242,7 +242,7 @@ spec fn Assembly.standing_after(self, event: Event, person: NameKey) -> Standing
     :meeting(_, _) => going_out(standing(@roll, person))
     :arrive(names) => after_passage(@roll, :arrival, names, person)
     :leave(names) => after_passage(@roll, :departure, names, person)
-    else => match @revision_made(event) {
+    else => match @change_to_make(event) {
       some(:admit(names)) => after_admission(@roll, names, person)
       some(:remove(names)) => after_removal(@roll, names, person)
       else => standing(@roll, person)
@@ -288,7 +288,7 @@ spec fn adds_slips(before: [Flag], after: [Flag], place: Place) -> Bool {
   before.size <= after.size
     and (every at, flag in before { identical(flag, after[at]) })
     and every new in before.size..after.size {
-      after[new].place == place and after[new].concern is :attendance(_, _)
+      after[new].place == place and after[new].concern is :slip(_, _)
     }
 }
 
@@ -296,8 +296,8 @@ spec fn Assembly.has_slip(self, event: Event) -> Bool {
   match event {
     :arrive(names) => any at in 0..names.size { slips_at(@roll, :arrival, names, at) }
     :leave(names) => any at in 0..names.size { slips_at(@roll, :departure, names, at) }
-    :revise(:admit(names), _) => any at in 0..names.size { readmits_at(@roll, names, at) }
-    :revise(:remove(names), _) => any at in 0..names.size { removes_nobody_at(@roll, names, at) }
+    :change(:admit(names), _) => any at in 0..names.size { readmits_at(@roll, names, at) }
+    :change(:remove(names), _) => any at in 0..names.size { removes_nobody_at(@roll, names, at) }
     else => false
   }
 }

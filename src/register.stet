@@ -1,6 +1,6 @@
 // Writes the register of decisions, and below it the changes to the roll and rules, and the flags.
 import ./amendment { Amendment }
-import ./assembly { Assembly, Change, Concern, Flag, Subject, is_about }
+import ./assembly { Assembly, ChangeEntry, Concern, Flag, Subject, is_about }
 import ./business { Business, Question, Step }
 import ./majority { Share }
 import ./motion { Numbered }
@@ -19,7 +19,7 @@ pub fn write(assembly: Assembly) -> Text {
   if not assembly.changes.is_empty() {
     text.add("\nCHANGES\n\n")
     for change in assembly.changes {
-      text.add("{change.stamp.date} {change.stamp.place}: {describe_effect(change)}\n")
+      text.add("{change.stamp.date} {change.stamp.place}: {describe_change(change)}\n")
     }
 
     text.add("Roll now: {assembly.roll.names_in_order().join(", ")}\n")
@@ -50,7 +50,7 @@ fn labels_in_doubt(flags: [Flag]) -> Set<Text> {
 
 fn motion_of(concern: Concern) -> Text? {
   match concern {
-    :attendance(_, _) => none
+    :slip(_, _) => none
     :count(subject, _, _) | :wording(subject, _) => subject.label
     :undecided(label) | :not_adopted(label) => label
   }
@@ -173,9 +173,9 @@ fn describe_count(poll: Poll, shows_needed: Bool) -> Text {
   text
 }
 
-fn describe_effect(change: Change) -> Text {
+fn describe_change(change: ChangeEntry) -> Text {
   motion = if change.by_label is some(label) { " by {label}" } else { "" }
-  match change.effect {
+  match change.made {
     :admitted(name, members) => "{name} admitted{motion}; {members} on the roll"
     :removed(name, members) => "{name} removed{motion}; {members} on the roll"
     :rule_changed(kind, setting) => "{kind} changed{motion}; {setting}"
@@ -208,12 +208,12 @@ fn describe_fault(fault: Fault, poll: Poll) -> Text {
 
 fn describe_concern(concern: Concern) -> Text {
   match concern {
-    :attendance(name, :not_on_roll) => "{name} is neither a member nor a guest, and isn't counted"
-    :attendance(name, :no_longer_member) => "{name} is no longer a member, and isn't counted"
-    :attendance(name, :already_present) => "{name} arrives, but was already present"
-    :attendance(name, :not_present) => "{name} leaves, but wasn't present"
-    :attendance(name, :already_member) => "{name} is admitted, but was already a member"
-    :attendance(name, :not_member) => "{name} is removed, but wasn't a member"
+    :slip(name, :not_on_roll) => "{name} is neither a member nor a guest, and isn't counted"
+    :slip(name, :no_longer_member) => "{name} is no longer a member, and isn't counted"
+    :slip(name, :already_present) => "{name} arrives, but was already present"
+    :slip(name, :not_present) => "{name} leaves, but wasn't present"
+    :slip(name, :already_member) => "{name} is admitted, but was already a member"
+    :slip(name, :not_member) => "{name} is removed, but wasn't a member"
     :count(subject, poll, fault) => "{describe_subject(subject)}: {describe_fault(fault, poll)}"
     :wording(subject, :missing) =>
       "{describe_subject(subject)}: the words that it names aren't in the wording beneath it"
