@@ -11,10 +11,10 @@ import ./majority {
   Call, Outcome, Room, Rule, RuleSetting, Tally, has_stray_casting_vote, is_overcounted, is_quorate,
   passes, reaches,
 }
-import ./marks { Change, Event, Mark, Proposal, Vote }
+import ./marks { Change, Event, Mark, Proposal }
 import ./motion { applies_last, drops_last, reads_the_same, stacks }
 import ./place { Place }
-import ./poll { Fault, Poll }
+import ./poll { Fault, Poll, Vote }
 import ./roll { NameKey, Roll, Slip }
 import ./wording { Misfit }
 
@@ -177,9 +177,8 @@ pub fn Assembly.follow(edit self, mark: Mark) {
     @motions[at].history.last() is some(entry)
       and entry.step is :voted(_, poll, _)
       and earlier.terms() == (poll.rule, poll.room)
-      and poll.tally == tally_of(vote, poll.room)
-      and poll.is_unanimous == (vote.voting is :unanimous)
-      and poll.is_recorded_as_passed == vote.is_recorded_as_passed
+      and poll.vote == vote
+      and poll.tally() == tally_of(vote, poll.room)
   }
 
   claim every at, was in earlier.motions { keeps_history(was, @motions[at]) }
@@ -418,10 +417,8 @@ fn Assembly.vote(edit self, vote: Vote, place: Place) {
       present: @roll.present.size,
       call: @current_meeting().call,
     },
-    tally: vote.tally(@roll.present.size),
-    is_recorded_as_passed: vote.is_recorded_as_passed,
+    vote,
     is_attendance_uncertain: @roll.is_uncertain,
-    is_unanimous: vote.voting is :unanimous,
   }
 
   @flags.append(poll.faults().map(fault => Flag { place, concern: :count(subject, poll, fault) }))

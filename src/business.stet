@@ -78,7 +78,7 @@ pub fn Business.move_postponement(edit self) {
 // If the vote was on an amendment that doesn't fit the wording beneath it, this returns why.
 pub fn Business.vote(edit self, poll: Poll, stamp: Stamp) -> Misfit? {
   require @status is :pending
-  spec has_passed = passes(poll.rule, poll.room, poll.tally)
+  spec has_passed = passes(poll.rule, poll.room, poll.tally())
   spec is_on_motion = not old @is_postponement_pending and (old @motion).amendments.size == 0
   claim (@status is :adopted) == (is_on_motion and has_passed)
   claim if not has_passed { reads_the_same(old @motion, @motion) }
@@ -97,7 +97,7 @@ pub fn Business.vote(edit self, poll: Poll, stamp: Stamp) -> Misfit? {
     // The minutes go on as the meeting did, so here alone the record counts, and not the tally.
     :postponement => {
       @is_postponement_pending = false
-      if poll.is_recorded_as_passed { @status = :postponed }
+      if poll.vote.is_recorded_as_passed { @status = :postponed }
     }
   }
 

@@ -1,4 +1,5 @@
 import ./majority { Room, Tally, simple_majority }
+import ./poll { Vote }
 import ./wording { Wording }
 
 fn stamp() -> Stamp {
@@ -16,8 +17,8 @@ fn Business.move_discount(edit self) {
 // Nine members are present, and three vote against.
 fn Business.count(edit self, in_favor: u8, is_recorded_as_passed: Bool) {
   room = Room { members: 9, present: 9, call: :first }
-  tally = Tally { in_favor, against: 3 }
-  _ = @vote(Poll { rule: simple_majority, room, tally, is_recorded_as_passed }, stamp())
+  vote = Vote { voting: :counted(Tally { in_favor, against: 3 }), is_recorded_as_passed }
+  _ = @vote(Poll { rule: simple_majority, room, vote }, stamp())
 }
 
 test "the count decides a motion, whatever was recorded" (recorded: Bool) {

@@ -7,14 +7,10 @@ import ./labels { words_of }
 import ./majority { Call, Count, RuleSetting, Side, Tally }
 import ./narrative
 import ./place { Place }
+import ./poll { Vote, Voting }
 import ./wording { Wording }
 
 pub data Proposal { label: Text, kind: Text, wording: Wording }
-
-// In a unanimous vote, every member present is on the side of the recorded outcome.
-pub type Voting = counted(Tally) | unanimous
-
-pub data Vote { voting: Voting, is_recorded_as_passed: Bool }
 
 // A change to the roll or the rules, which holds from its mark on.
 pub type Change =
@@ -49,14 +45,6 @@ table Keyword | form: Str {
   admit       | "[admit: NAME, NAME] or [admit: NAME, NAME, by LABEL]"
   remove      | "[remove: NAME, NAME] or [remove: NAME, NAME, by LABEL]"
   rule        | "[rule: KIND, SETTING: VALUE, by LABEL]"
-}
-
-pub fn Vote.tally(self, members_present: Size) -> Tally {
-  match @voting {
-    :counted(tally) => tally
-    :unanimous if @is_recorded_as_passed => Tally { in_favor: members_present, against: 0 }
-    :unanimous => Tally { in_favor: 0, against: members_present }
-  }
 }
 
 // Reads one file of minutes. It has to begin a meeting, so that nobody is counted as present

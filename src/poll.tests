@@ -4,7 +4,7 @@ import ./majority { simple_majority }
 fn faults_of(present: Size, tally: Tally, is_recorded_as_passed: Bool) -> List<Fault> {
   rule = Rule { ..simple_majority, has_casting_vote: true }
   room = Room { members: 10, present, call: :first }
-  Poll { rule, room, tally, is_recorded_as_passed }.faults()
+  Poll { rule, room, vote: Vote { voting: :counted(tally), is_recorded_as_passed } }.faults()
 }
 
 test "a count is compared with the record, both ways" {

@@ -110,8 +110,11 @@ fn describe_step(step: Step) -> Text {
   match step {
     :moved => "moved"
     :voted(question, poll, misfit) => {
-      count = describe_count(poll, shows_needed: not poll.is_unanimous)
-      "{describe_question(question)} {describe_result(question, poll, misfit)}\n      {count}"
+      // A unanimous vote has no figures to compare with what was needed. If it falls short, its
+      // flag gives that.
+      needed = if poll.vote.voting is :unanimous { "" } else { describe_needed(poll) }
+      verdict = describe_result(question, poll, misfit)
+      "{describe_question(question)} {verdict}\n      {describe_count(poll)}{needed}"
     }
     :withdrawn(question) => "{describe_question(question)} was withdrawn"
     :left_unfinished => "still pending when the next meeting opened"
@@ -120,7 +123,7 @@ fn describe_step(step: Step) -> Text {
 }
 
 fn recorded(poll: Poll) -> Str {
-  if poll.is_recorded_as_passed { "passed" } else { "failed" }
+  if poll.vote.is_recorded_as_passed { "passed" } else { "failed" }
 }
 
 fn counted(poll: Poll) -> Str {
@@ -150,11 +153,10 @@ fn describe_share(share: Share) -> Text {
 }
 
 fn describe_ballots(poll: Poll) -> Text {
-  if poll.is_unanimous {
-    return if poll.is_recorded_as_passed { "unanimously for" } else { "unanimously against" }
+  :counted(tally) = poll.vote.voting else {
+    return if poll.vote.is_recorded_as_passed { "unanimously for" } else { "unanimously against" }
   }
 
-  tally = poll.tally
   var text = "{tally.in_favor} for, {tally.against} against, {tally.abstaining} abstaining"
   if tally.casting is some(side) {
     text.add(if side is :in_favor { ", casting vote for" } else { ", casting vote against" })
@@ -163,14 +165,15 @@ fn describe_ballots(poll: Poll) -> Text {
   text
 }
 
-fn describe_count(poll: Poll, shows_needed: Bool) -> Text {
-  var text = "{describe_ballots(poll)}; {poll.room.present} of {poll.room.members} present"
-  if shows_needed and poll.outcome() is not :void {
-    needed = poll.rule.votes_needed(poll.room, poll.tally)
-    text.add("; needed {needed} ({describe_share(poll.rule.majority)} of {poll.rule.base.phrase})")
-  }
+fn describe_count(poll: Poll) -> Text {
+  "{describe_ballots(poll)}; {poll.room.present} of {poll.room.members} present"
+}
 
-  text
+// This follows a count. It is empty for a void vote, which no majority could have passed.
+fn describe_needed(poll: Poll) -> Text {
+  if poll.outcome() is :void { return "" }
+  needed = poll.rule.votes_needed(poll.room, poll.tally())
+  "; needed {needed} ({describe_share(poll.rule.majority)} of {poll.rule.base.phrase})"
 }
 
 fn describe_change(change: ChangeEntry) -> Text {
@@ -194,7 +197,7 @@ fn describe_fault(fault: Fault, poll: Poll) -> Text {
   present = poll.room.present
   match fault {
     :uncertain_attendance => "an unknown name left earlier, so the attendance is uncertain"
-    :too_many_ballots => "more ballots ({poll.tally.ballots()}) than members present ({present})"
+    :too_many_ballots => "more ballots ({poll.tally().ballots()}) than members present ({present})"
     :no_quorum =>
       "no quorum, with {present} present and {poll.rule.members_needed(poll.room)} needed"
     :stray_casting_vote => if poll.rule.has_casting_vote {
@@ -202,7 +205,7 @@ fn describe_fault(fault: Fault, poll: Poll) -> Text {
     } else {
       "the casting vote is ignored, since the rule doesn't give one"
     }
-    :disagrees_with_record => "recorded as {recorded(poll)}, but it {counted(poll)}: {describe_count(poll, shows_needed: true)}"
+    :disagrees_with_record => "recorded as {recorded(poll)}, but it {counted(poll)}: {describe_count(poll)}{describe_needed(poll)}"
   }
 }
 
