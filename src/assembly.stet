@@ -6,16 +6,17 @@ part procedure
 import time { Date }
 import ./business { Business, Question, Stamp }
 import ./bylaws { Bylaws }
-import ./labels { Labels, is_among, words_of }
+import ./labels { Labels, is_among }
 import ./majority {
   Call, Outcome, Room, Rule, RuleSetting, Tally, has_stray_casting_vote, is_overcounted, is_quorate,
   passes, reaches,
 }
 import ./marks { Change, Event, Mark, Proposal }
 import ./motion { applies_last, drops_last, reads_the_same, stacks }
+import ./name_key { NameKey }
 import ./place { Place }
 import ./poll { Fault, Poll, Vote }
-import ./roll { NameKey, Roll, Slip }
+import ./roll { Roll, Slip }
 import ./wording { Misfit }
 
 pub data Subject { label: Text, question: Question }
@@ -66,9 +67,11 @@ pub type Assembly {
   }
 
   // So is a label that is part of a name.
-  claim every business in @motions { @labels.positions.has(words_of(business.proposal.label)) }
+  claim every business in @motions {
+    @labels.positions.has(NameKey(business.proposal.label).words())
+  }
   claim every label, at in @labels.positions {
-    at < @motions.size and words_of(@motions[at].proposal.label) == label
+    at < @motions.size and NameKey(@motions[at].proposal.label).words() == label
   }
 
 pub fn Assembly.new(bylaws: Bylaws) -> Assembly {
@@ -379,7 +382,7 @@ fn Assembly.move(edit self, proposal: Proposal, place: Place) {
   at = @motions.size
   @motions.push(Business(proposal, @stamp(place)))
   @positions[label] = at
-  @labels.add(words_of(proposal.label), at)
+  @labels.add(NameKey(proposal.label).words(), at)
   @floor = at
 }
 
@@ -435,7 +438,7 @@ fn Assembly.check_names_hide_no_motion(self, names: [Text], place: Place) {
 
   for name in names {
     if @roll.lists(NameKey(name)) { continue }
-    if @labels.find_among(words_of(name)) is some(at) {
+    if @labels.find_among(NameKey(name).words()) is some(at) {
       label = @motions[at].proposal.label
       fail place.mistake(
         "the name \"{name}\" has the label {label} in it. To name a motion, end with \", by {label}\""

@@ -1,8 +1,9 @@
 // Reads the rules file, which has the roll and a rule for each kind of question.
 import unicode
 import ./majority { Base, Count, Rule, RuleSetting, Share }
+import ./name_key { NameKey }
 import ./place { Place }
-import ./roll { NameKey, Roll }
+import ./roll { Roll }
 
 pub data Bylaws { roll: Roll, rules: Map<NameKey, Rule> }
 

@@ -3,8 +3,8 @@ import time { Date }
 import unicode
 import ./amendment { Amendment, Operation }
 import ./bylaws
-import ./labels { words_of }
 import ./majority { Call, Count, RuleSetting, Side, Tally }
+import ./name_key { NameKey }
 import ./narrative
 import ./place { Place }
 import ./poll { Vote, Voting }
@@ -120,7 +120,7 @@ fn parse_names_and_label(details: Str) -> (List<Text>, Text?)? {
 
 fn check_name(keyword: Keyword, name: Str, place: Place) {
   // If a misplaced "by M1" were taken for a name, the roll would change with no vote.
-  if words_of(name).has("by") {
+  if NameKey(name).words().has("by") {
     fail place.mistake("expected {keyword.form}, but the name \"{name}\" has \"by\" in it")
   }
 

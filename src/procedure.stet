@@ -25,8 +25,9 @@ spec fn is_labeled(business: Business, label: Str) -> Bool {
 // Says that one of these is nobody whom the assembly knows, and has a motion's label in it.
 spec fn Assembly.hides_a_motion(self, names: [Text]) -> Bool {
   any name in names {
-    standing(@roll, NameKey(name)) is :stranger
-      and any business in @motions { is_among(words_of(business.proposal.label), words_of(name)) }
+    standing(@roll, NameKey(name)) is :stranger and any business in @motions {
+      is_among(NameKey(business.proposal.label).words(), NameKey(name).words())
+    }
   }
 }
 

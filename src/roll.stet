@@ -1,12 +1,5 @@
 // Who belongs to the assembly, and which of them are in the room.
-import unicode
-
-// A name as it is compared. Case and spacing don't matter, but accents do.
-pub data NameKey { folded: Text }
-
-pub fn NameKey.new(name: Str) -> NameKey {
-  NameKey { folded: unicode.name_key(unicode.words(name).join(" ")) }
-}
+import ./name_key { NameKey }
 
 // Why a name in a mark changed nothing.
 pub type Slip =

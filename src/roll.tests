@@ -15,11 +15,6 @@ test "a member counts once, however the name is typed" {
   expect roll.present.size == 0
 }
 
-test "names that differ in more than case or the width of a space are different people" {
-  expect NameKey("Ana María") != NameKey(each("Anamaría", "Ana Maria", "María Ana", "Ana"))
-  expect NameKey("Peña") != NameKey("Pena")
-}
-
 test "guests and strangers are never counted" {
   var roll = ana_and_a_guest()
   expect roll.arrive(NameKey("Lic. Soto")) is none
