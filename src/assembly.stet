@@ -49,8 +49,7 @@ pub type Assembly {
   pub readonly roll: Roll,
   meeting: Meeting? = none,
   pub readonly motions: List<Business> = [],  // in the order that they were moved
-  positions: Map<NameKey, Size> = Map(),      // of each label in `motions`
-  labels: Labels = Labels(),                  // the same, to find one inside a name
+  labels: Labels = Labels(),                  // with the position of each in `motions`
   floor: Size? = none,                        // the position of the motion that is being discussed
   pub readonly changes: List<ChangeEntry> = [],
   flags: List<Flag> = [],  // on the marks so far. See `final_flags`.
@@ -61,17 +60,11 @@ pub type Assembly {
   claim every at, business in @motions { business.status is not :pending or @floor == at }
 
   // A label names one motion, and is always found.
-  claim every at, business in @motions { @positions.get(NameKey(business.proposal.label)) == at }
-  claim every label, at in @positions {
-    at < @motions.size and NameKey(@motions[at].proposal.label) == label
-  }
-
-  // So is a label that is part of a name.
-  claim every business in @motions {
-    @labels.positions.has(NameKey(business.proposal.label).words())
+  claim every at, business in @motions {
+    @labels.positions.get(NameKey(business.proposal.label)) == at
   }
   claim every label, at in @labels.positions {
-    at < @motions.size and NameKey(@motions[at].proposal.label).words() == label
+    at < @motions.size and NameKey(@motions[at].proposal.label) == label
   }
 
 pub fn Assembly.new(bylaws: Bylaws) -> Assembly {
@@ -346,7 +339,7 @@ fn Assembly.rule_for(self, kind: Str, place: Place) -> Rule {
 }
 
 fn Assembly.position_of(self, label: Str, place: Place) -> Size {
-  @positions.get(NameKey(label)) else fail place.mistake("there is no motion {label}")
+  @labels.positions.get(NameKey(label)) else fail place.mistake("there is no motion {label}")
 }
 
 fn Assembly.check_floor_is_free(self, place: Place) {
@@ -374,15 +367,12 @@ fn Assembly.open_to_motions(self, action: Str, place: Place) -> Size {
 fn Assembly.move(edit self, proposal: Proposal, place: Place) {
   @check_floor_is_free(place)
   _ = @rule_for(proposal.kind, place)
-  label = NameKey(proposal.label)
-  if @positions.has(label) {
+  (at, stamp) = (@motions.size, @stamp(place))
+  if not @labels.add(proposal.label, at) {
     fail place.mistake("there is already a motion {proposal.label}")
   }
 
-  at = @motions.size
-  @motions.push(Business(proposal, @stamp(place)))
-  @positions[label] = at
-  @labels.add(NameKey(proposal.label).words(), at)
+  @motions.push(Business(proposal, stamp))
   @floor = at
 }
 
@@ -437,9 +427,9 @@ fn Assembly.check_names_hide_no_motion(self, names: [Text], place: Place) {
   claim fails == @hides_a_motion(names)
 
   for name in names {
-    if @roll.lists(NameKey(name)) { continue }
-    if @labels.find_among(NameKey(name).words()) is some(at) {
-      label = @motions[at].proposal.label
+    person = NameKey(name)
+    if @roll.lists(person) { continue }
+    if @labels.find_in(person) is some(label) {
       fail place.mistake(
         "the name \"{name}\" has the label {label} in it. To name a motion, end with \", by {label}\""
       )
