@@ -14,6 +14,7 @@ import ./majority {
 import ./marks { Change, Event, Mark, Proposal }
 import ./motion { applies_last, drops_last, reads_the_same, stacks }
 import ./name_key { NameKey }
+import ./name_rules
 import ./place { Place }
 import ./poll { Fault, Poll, Vote }
 import ./roll { Roll, Slip }
@@ -422,25 +423,21 @@ fn Assembly.vote(edit self, vote: Vote, place: Place) {
   if @motions[at].status is not :pending { @floor = none }
 }
 
-// If "por M1" were taken for a name, the roll would change whatever became of M1.
-fn Assembly.check_names_hide_no_motion(self, names: [Text], place: Place) {
+fn Assembly.check_names(self, names: [Text], place: Place) {
   claim fails == @hides_a_motion(names)
 
-  for name in names {
-    person = NameKey(name)
-    if @roll.lists(person) { continue }
-    if @labels.find_in(person) is some(label) {
-      fail place.mistake(
-        "the name \"{name}\" has the label {label} in it. To name a motion, end with \", by {label}\""
-      )
-    }
+  prove every business in @motions { @labels.positions.has(NameKey(business.proposal.label)) }
+  for at, name in names {
+    invariant not @hides_a_motion(names[..at])
+
+    name_rules.check_hides_no_label(name, @roll, @labels, place)
   }
 }
 
 fn Assembly.follow_change(edit self, change: Change, by_label: Text?, place: Place) {
   // These mistakes are refused even if the change wouldn't be made.
   match change {
-    :admit(names) | :remove(names) => @check_names_hide_no_motion(names, place)
+    :admit(names) | :remove(names) => @check_names(names, place)
     :rule(kind, _, _) => _ = @rule_for(kind, place)
   }
 

@@ -2,6 +2,7 @@
 import unicode
 import ./majority { Base, Count, Rule, RuleSetting, Share }
 import ./name_key { NameKey }
+import ./name_rules
 import ./place { Place }
 import ./roll { Roll }
 
@@ -30,8 +31,10 @@ pub fn parse(file: Str, text: Str) -> Bylaws {
     setting = before.trim().lower_ascii()
     value = after.trim()
     match setting {
-      "member" => _ = people.admit(new_name(people, value, place))
-      "guest" => people.add_guest(NameKey(new_name(people, value, place)))
+      "member" | "guest" => {
+        name_rules.check_listed(value, people, place)
+        if setting == "member" { _ = people.admit(value) } else { people.add_guest(NameKey(value)) }
+      }
       "kind" => drafts.push(Draft { place, kind: new_kind(value, place) })
       else => {
         if drafts.is_empty() { fail place.mistake(`expected "member", "guest" or "kind"`) }
@@ -55,21 +58,6 @@ pub fn parse(file: Str, text: Str) -> Bylaws {
   }
 
   Bylaws { roll: people, rules }
-}
-
-// A colon shows that another line or mark has run into the name.
-pub fn check_has_no_colon(name: Str, place: Place) {
-  if name.has(':') { fail place.mistake("the name \"{name}\" has a colon in it") }
-}
-
-fn new_name(people: Roll, name: Str, place: Place) -> Text {
-  check_has_no_colon(name, place)
-  if name.is_empty() or name.has(',') {
-    fail place.mistake("write one name on each line, with no comma in it")
-  }
-
-  if people.lists(NameKey(name)) { fail place.mistake("{name} is listed twice") }
-  name
 }
 
 // A kind may have a colon in it, but a member who ran into it would be lost from the roll.

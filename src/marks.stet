@@ -4,7 +4,7 @@ import unicode
 import ./amendment { Amendment, Operation }
 import ./bylaws
 import ./majority { Call, Count, RuleSetting, Side, Tally }
-import ./name_key { NameKey }
+import ./name_rules
 import ./narrative
 import ./place { Place }
 import ./poll { Vote, Voting }
@@ -90,10 +90,15 @@ fn parse_details(keyword: Keyword, details: Str, place: Place) -> Event? {
     :vote => :vote(try parse_vote(details))
     :withdraw => if details.is_empty() { :withdraw } else { none }
     :resume => if try items(details) is [label] { :resume(label) } else { none }
-    :admit | :remove => {
+    :admit => {
       (names, label) = try parse_names_and_label(details)
-      for name in names { check_name(keyword, name, place) }
-      :change(if keyword is :admit { :admit(names) } else { :remove(names) }, label)
+      for name in names { name_rules.check_admitted(name, keyword.form, place) }
+      :change(:admit(names), label)
+    }
+    :remove => {
+      (names, label) = try parse_names_and_label(details)
+      for name in names { name_rules.check_removed(name, keyword.form, place) }
+      :change(:remove(names), label)
     }
     :rule => parse_rule(details, place)
   }
@@ -116,15 +121,6 @@ fn parse_names_and_label(details: Str) -> (List<Text>, Text?)? {
   label = parse_label(try names.last())
   if label is not none { _ = names.pop() }
   if names.is_empty() { none } else { (names, label) }
-}
-
-fn check_name(keyword: Keyword, name: Str, place: Place) {
-  // If a misplaced "by M1" were taken for a name, the roll would change with no vote.
-  if NameKey(name).words().has("by") {
-    fail place.mistake("expected {keyword.form}, but the name \"{name}\" has \"by\" in it")
-  }
-
-  if keyword is :admit { bylaws.check_has_no_colon(name, place) }
 }
 
 fn parse_rule(details: Str, place: Place) -> Event? {
