@@ -1,7 +1,7 @@
 // Follows the marks in order. It keeps track of who is present, of each motion and which question
 // is pending, and of the changes to the roll and the rules. It flags what the secretary should
 // check, and refuses a mark that is out of order.
-part procedure
+part procedure, procedure/roll_and_rules
 
 import time { Date }
 import ./business { Business, Question, Stamp }
@@ -115,16 +115,6 @@ pub fn Assembly.follow(edit self, mark: Mark) {
   claim succeeds == earlier.is_in_order(mark.event)
   claim if fails { identical(self, earlier) }
 
-  // Every meeting opens with an empty room, and then people come and go, and join and leave the
-  // roll, just as they are marked.
-  claim if succeeds {
-    every person: NameKey {
-      standing(@roll, person) == earlier.standing_after(mark.event, person)
-    }
-  }
-
-  claim earlier.roll.members.is_empty() or not @roll.members.is_empty()
-
   // From when an unknown name leaves until the next meeting, every vote puts its motion in doubt.
   claim if succeeds { @roll.is_uncertain == earlier.is_uncertain_after(mark.event) }
   claim if succeeds and mark.event is :vote(_) and earlier.roll.is_uncertain {
@@ -133,40 +123,10 @@ pub fn Assembly.follow(edit self, mark: Mark) {
       and is_about(@flags[first_new], earlier.motions[at].proposal.label)
   }
 
-  // A rule mark changes one setting of one kind. Nothing else that a vote is tested against
-  // changes, except that each meeting has its own call.
-  claim if succeeds and made is some(:rule(kind, setting, _)) {
-    changes_one_setting(NameKey(kind), setting, earlier.rules, @rules)
-  } else {
-    identical(@rules, earlier.rules)
-  }
-
-  claim if made is not some(:admit(_) | :remove(_)) {
-    identical(@roll.members, earlier.roll.members) and identical(@roll.guests, earlier.roll.guests)
-  }
-
   claim if succeeds and mark.event is :meeting(date, call) {
     @meeting == Meeting { date, call }
   } else {
     @meeting == earlier.meeting
-  }
-
-  // Nobody gains or loses a vote, and no rule changes, by a motion that the assembly didn't adopt.
-  claim if mark.event is :change(_, some(label)) {
-    (identical(@roll, earlier.roll) and identical(@rules, earlier.rules))
-      or any business in earlier.motions {
-        is_labeled(business, label) and business.status is :adopted
-      }
-  }
-
-  // There is a change on record for each person and setting that changed, and for nothing else.
-  claim if succeeds {
-    @changes.size - earlier.changes.size == match made {
-      some(:admit(_)) => @roll.members.size - earlier.roll.members.size
-      some(:remove(_)) => earlier.roll.members.size - @roll.members.size
-      some(:rule(_, _, _)) => 1
-      none => 0
-    }
   }
 
   // A vote goes on record with the rule and the room of that moment, and no later mark alters it.
@@ -266,6 +226,14 @@ pub fn Assembly.follow(edit self, mark: Mark) {
   // No flag is ever taken back.
   claim earlier.flags.size <= @flags.size
     and every at, flag in earlier.flags { identical(flag, @flags[at]) }
+
+  // The roll and the rules
+  claim if succeeds { people_move_as_marked(earlier, mark.event, self) }
+  claim roll_changes_only_as_marked(earlier, mark.event, self)
+  claim roll_is_never_emptied(earlier, self)
+  claim if succeeds { rules_change_only_as_marked(earlier, mark.event, self) }
+  claim change_needs_adoption(earlier, mark.event, self)
+  claim if succeeds { each_change_is_listed(earlier, mark.event, self) }
 
   place = mark.place
   match mark.event {
