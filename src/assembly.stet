@@ -1,7 +1,7 @@
 // Follows the marks in order. It keeps track of who is present, of each motion and which question
 // is pending, and of the changes to the roll and the rules. It flags what the secretary should
 // check, and refuses a mark that is out of order.
-part procedure, procedure/roll_and_rules
+part procedure, procedure/roll_and_rules, procedure/motions
 
 import time { Date }
 import ./business { Business, Question, Stamp }
@@ -111,10 +111,6 @@ pub fn Assembly.follow(edit self, mark: Mark) {
   spec first_new = earlier.flags.size
   spec made = earlier.change_to_make(mark.event)
 
-  // A mark is accepted just when it's in order, and one that's refused changes nothing.
-  claim succeeds == earlier.is_in_order(mark.event)
-  claim if fails { identical(self, earlier) }
-
   // From when an unknown name leaves until the next meeting, every vote puts its motion in doubt.
   claim if succeeds { @roll.is_uncertain == earlier.is_uncertain_after(mark.event) }
   claim if succeeds and mark.event is :vote(_) and earlier.roll.is_uncertain {
@@ -140,26 +136,6 @@ pub fn Assembly.follow(edit self, mark: Mark) {
 
   claim every at, was in earlier.motions { keeps_history(was, @motions[at]) }
 
-  // A motion mark adds one motion, which begins with the words that were moved. No other does.
-  claim if succeeds and mark.event is :motion(proposal) {
-    @motions.size == earlier.motions.size + 1
-      and begins_as(proposal, mark.place, @motions[earlier.motions.size])
-  } else {
-    @motions.size == earlier.motions.size
-  }
-
-  claim every at, was in earlier.motions {
-    identical(was.proposal, @motions[at].proposal) and was.moved_at == @motions[at].moved_at
-  }
-
-  claim every at, was in earlier.motions {
-    // No wording changes, and nothing is adopted, except by a vote that passed.
-    if not has_passed {
-      reads_the_same(was.motion, @motions[at].motion)
-        and (@motions[at].status is :adopted) == (was.status is :adopted)
-    }
-  }
-
   // "Unanimous" never lets too few members decide, and never holds back enough of them.
   claim if mark.event is :vote(vote)
       and vote.voting is :unanimous
@@ -167,27 +143,6 @@ pub fn Assembly.follow(edit self, mark: Mark) {
     has_passed == (vote.is_recorded_as_passed and are_enough_to_pass(rule, room))
       and not has_count_flag(@flags, first_new, :too_many_ballots)
       and not has_count_flag(@flags, first_new, :stray_casting_vote)
-  }
-
-  claim if succeeds and earlier.floor is some(at) {
-    takes_effect(mark.event, outcome, earlier.motions[at], @motions[at])
-  }
-
-  // No other motion is touched, except that one which is resumed by its label is pending again.
-  claim every at, was in earlier.motions {
-    if succeeds and mark.event is :resume(label) and is_labeled(was, label) {
-      @motions[at].status is :pending and not @motions[at].is_postponement_pending
-    } else {
-      earlier.floor == at or identical(was, @motions[at])
-    }
-  }
-
-  // A motion keeps its wording and all of its amendments as it leaves the floor, while it is set
-  // aside and as it returns. A decided one is never touched.
-  claim every at, was in earlier.motions {
-    stays_on_floor = was.status is :pending and @motions[at].status is :pending
-    (stays_on_floor or identical(was.motion, @motions[at].motion))
-      and (not was.status.is_final or identical(was, @motions[at]))
   }
 
   // A vote gets a flag for each fault that it has, and for no other. So does an amendment that
@@ -234,6 +189,16 @@ pub fn Assembly.follow(edit self, mark: Mark) {
   claim if succeeds { rules_change_only_as_marked(earlier, mark.event, self) }
   claim change_needs_adoption(earlier, mark.event, self)
   claim if succeeds { each_change_is_listed(earlier, mark.event, self) }
+
+  // Motions and their wording
+  claim succeeds == earlier.is_in_order(mark.event)
+  claim if fails { identical(self, earlier) }  // A mark that is refused changes nothing.
+  claim if succeeds { motion_begins_as_moved(earlier, mark, self) }
+  claim proposals_are_kept(earlier, self)
+  claim only_a_passed_vote_decides(earlier, mark.event, self)
+  claim if succeeds { floor_follows_the_mark(earlier, mark.event, self) }
+  claim if succeeds { other_motions_are_untouched(earlier, mark.event, self) }
+  claim motions_set_aside_are_kept(earlier, self)
 
   place = mark.place
   match mark.event {

@@ -18,56 +18,9 @@ spec fn Assembly.terms(self) -> (Rule, Room)? {
   (try @rules.get(kind), Room { members: @roll.members.size, present: @roll.present.size, call })
 }
 
-spec fn is_labeled(business: Business, label: Str) -> Bool {
-  NameKey(business.proposal.label) == NameKey(label)
-}
-
-spec fn Assembly.is_in_order(self, event: Event) -> Bool {
-  is_floor_free = every business in @motions { business.status is not :pending }
-  match event {
-    :meeting(date, _) => not (@meeting is some(last) and date < last.date)
-    :arrive(_) | :leave(_) => true
-    :motion(proposal) => is_floor_free
-      and @rules.has(NameKey(proposal.kind))
-      and every business in @motions { not is_labeled(business, proposal.label) }
-    :amend(_) | :postpone => any business in @motions {
-      business.status is :pending and not business.is_postponement_pending
-    }
-    :vote(_) => @terms() is not none
-    :withdraw => not is_floor_free
-    :resume(label) => is_floor_free and any business in @motions {
-      is_labeled(business, label) and business.status is :postponed | :unfinished
-    }
-    :change(change, by_label) => {
-      is_moved = if by_label is some(label) {
-        any business in @motions { is_labeled(business, label) }
-      } else {
-        true
-      }
-
-      is_moved and match change {
-        :admit(names) => not @hides_a_motion(names)
-        :remove(names) => not @hides_a_motion(names)
-          and (@change_to_make(event) is none
-            or any person, _ in @roll.members { not is_named(names, person) })
-        :rule(kind, _, _) => @rules.has(NameKey(kind))
-      }
-    }
-  }
-}
-
 spec fn keeps_history(was: Business, now: Business) -> Bool {
   was.history.size <= now.history.size
     and every at, entry in was.history { identical(entry, now.history[at]) }
-}
-
-spec fn begins_as(proposal: Proposal, place: Place, business: Business) -> Bool {
-  identical(business.proposal, proposal)
-    and business.moved_at == place
-    and identical(business.motion.wording, proposal.wording)
-    and business.motion.amendments.is_empty()
-    and business.status is :pending
-    and not business.is_postponement_pending
 }
 
 // Gives the count that a vote stands for.
@@ -90,38 +43,6 @@ spec fn Assembly.outcome_of(self, event: Event) -> Outcome? {
   tally = tally_of(vote, room)
   if passes(rule, room, tally) { return :passed }
   if is_overcounted(tally, room.present) or not is_quorate(rule, room) { :void } else { :failed }
-}
-
-// Says what an event does to the motion that is on the floor.
-spec fn takes_effect(event: Event, outcome: Outcome?, was: Business, now: Business) -> Bool {
-  is_untouched = identical(was.motion, now.motion)
-  is_on_floor = now.status is :pending and not now.is_postponement_pending
-  match event {
-    :meeting(_, _) => is_untouched and now.status is :unfinished
-    :amend(amendment) => is_on_floor and stacks(amendment, was.motion, now.motion)
-    :postpone => is_untouched and now.status is :pending and now.is_postponement_pending
-    :withdraw => match was.question() {
-      :postponement => is_untouched and is_on_floor
-      :amendment(_) => is_on_floor and drops_last(was.motion, now.motion)
-      :motion => is_untouched and now.status is :withdrawn
-    }
-    :vote(vote) => match was.question() {
-      :postponement => is_untouched
-        and if vote.is_recorded_as_passed { now.status is :postponed } else { is_on_floor }
-      :amendment(_) => is_on_floor
-        and if outcome == :passed and not was.motion.is_last_misfit() {
-          applies_last(was.motion, now.motion)
-        } else {
-          drops_last(was.motion, now.motion)
-        }
-      :motion => is_untouched and match outcome {
-        some(:passed) => now.status is :adopted
-        some(:failed) => now.status is :rejected
-        else => now.status is :void
-      }
-    }
-    :arrive(_) | :leave(_) | :motion(_) | :resume(_) | :change(_, _) => identical(was, now)
-  }
 }
 
 spec fn Assembly.has_fault(self, rule: Rule, room: Room, vote: Vote, fault: Fault) -> Bool {
