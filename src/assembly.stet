@@ -1,7 +1,7 @@
 // Follows the marks in order. It keeps track of who is present, of each motion and which question
 // is pending, and of the changes to the roll and the rules. It flags what the secretary should
 // check, and refuses a mark that is out of order.
-part procedure, procedure/roll_and_rules, procedure/motions
+part procedure, procedure/roll_and_rules, procedure/motions, procedure/votes
 
 import time { Date }
 import ./business { Business, Question, Stamp }
@@ -106,8 +106,6 @@ pub fn Assembly.final_flags(self) -> List<Flag> {
 
 pub fn Assembly.follow(edit self, mark: Mark) {
   spec earlier = old self
-  spec outcome = earlier.outcome_of(mark.event)
-  spec has_passed = outcome == :passed
   spec first_new = earlier.flags.size
   spec made = earlier.change_to_make(mark.event)
 
@@ -117,32 +115,6 @@ pub fn Assembly.follow(edit self, mark: Mark) {
     earlier.floor is some(at)
       and first_new < @flags.size
       and is_about(@flags[first_new], earlier.motions[at].proposal.label)
-  }
-
-  claim if succeeds and mark.event is :meeting(date, call) {
-    @meeting == Meeting { date, call }
-  } else {
-    @meeting == earlier.meeting
-  }
-
-  // A vote goes on record with the rule and the room of that moment, and no later mark alters it.
-  claim if succeeds and mark.event is :vote(vote) and earlier.floor is some(at) {
-    @motions[at].history.last() is some(entry)
-      and entry.step is :voted(_, poll, _)
-      and earlier.terms() == (poll.rule, poll.room)
-      and poll.vote == vote
-      and poll.tally() == tally_of(vote, poll.room)
-  }
-
-  claim every at, was in earlier.motions { keeps_history(was, @motions[at]) }
-
-  // "Unanimous" never lets too few members decide, and never holds back enough of them.
-  claim if mark.event is :vote(vote)
-      and vote.voting is :unanimous
-      and earlier.terms() is some((rule, room)) {
-    has_passed == (vote.is_recorded_as_passed and are_enough_to_pass(rule, room))
-      and not has_count_flag(@flags, first_new, :too_many_ballots)
-      and not has_count_flag(@flags, first_new, :stray_casting_vote)
   }
 
   // A vote gets a flag for each fault that it has, and for no other. So does an amendment that
@@ -199,6 +171,12 @@ pub fn Assembly.follow(edit self, mark: Mark) {
   claim if succeeds { floor_follows_the_mark(earlier, mark.event, self) }
   claim if succeeds { other_motions_are_untouched(earlier, mark.event, self) }
   claim motions_set_aside_are_kept(earlier, self)
+
+  // Votes
+  claim if succeeds { meeting_keeps_its_call(earlier, mark.event, self) }
+  claim if succeeds { vote_is_recorded(earlier, mark.event, self) }
+  claim histories_are_kept(earlier, self)
+  claim unanimity_needs_enough(earlier, mark.event, self)
 
   place = mark.place
   match mark.event {

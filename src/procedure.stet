@@ -2,49 +2,6 @@
 // It is kept apart from the code that it judges, so that one slip can't change both.
 part of assembly
 
-// Gives what a vote would be tested against now: the rule for the pending kind of question, and
-// the room.
-spec fn Assembly.terms(self) -> (Rule, Room)? {
-  business = try @motions.get(try @floor)
-  kind = if business.is_postponement_pending {
-    NameKey("postponement")
-  } else if business.motion.amendments.size > 0 {
-    NameKey("amendment")
-  } else {
-    NameKey(business.proposal.kind)
-  }
-
-  call = try @meeting?.call
-  (try @rules.get(kind), Room { members: @roll.members.size, present: @roll.present.size, call })
-}
-
-spec fn keeps_history(was: Business, now: Business) -> Bool {
-  was.history.size <= now.history.size
-    and every at, entry in was.history { identical(entry, now.history[at]) }
-}
-
-// Gives the count that a vote stands for.
-spec fn tally_of(vote: Vote, room: Room) -> Tally {
-  if vote.voting is :counted(tally) { return tally }
-  in_favor = if vote.is_recorded_as_passed { room.present } else { 0 }
-  Tally { in_favor, against: room.present - in_favor, abstaining: 0, casting: none }
-}
-
-// Says that the members present can pass a question, if they all want to.
-spec fn are_enough_to_pass(rule: Rule, room: Room) -> Bool {
-  whole = if rule.base is :all_members { room.members } else { room.present }
-  room.present > 0 and is_quorate(rule, room) and reaches(room.present, rule.majority, whole)
-}
-
-// Gives what the count comes to, if the event is a vote.
-spec fn Assembly.outcome_of(self, event: Event) -> Outcome? {
-  :vote(vote) = event else return none
-  (rule, room) = try @terms()
-  tally = tally_of(vote, room)
-  if passes(rule, room, tally) { return :passed }
-  if is_overcounted(tally, room.present) or not is_quorate(rule, room) { :void } else { :failed }
-}
-
 spec fn Assembly.has_fault(self, rule: Rule, room: Room, vote: Vote, fault: Fault) -> Bool {
   tally = tally_of(vote, room)
   match fault {
