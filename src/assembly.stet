@@ -1,7 +1,7 @@
 // Follows the marks in order. It keeps track of who is present, of each motion and which question
 // is pending, and of the changes to the roll and the rules. It flags what the secretary should
 // check, and refuses a mark that is out of order.
-part procedure, procedure/roll_and_rules, procedure/motions, procedure/votes
+part procedure/roll_and_rules, procedure/motions, procedure/votes, procedure/flags
 
 import time { Date }
 import ./business { Business, Question, Stamp }
@@ -55,6 +55,7 @@ pub type Assembly {
   pub readonly changes: List<ChangeEntry> = [],
   flags: List<Flag> = [],  // on the marks so far. See `final_flags`.
 }
+  // The motion on the floor is pending.
   claim if @floor is some(at) { at < @motions.size and @motions[at].status is :pending }
 
   // No motion is pending but the one on the floor.
@@ -104,62 +105,20 @@ pub fn Assembly.final_flags(self) -> List<Flag> {
   })
 }
 
+// Follows one mark, or refuses it.
+//
+// The claims are grouped as in README.md, and each group is spelled out in a file in procedure/.
+// Those files are never run. They are kept apart from the code that they judge, so that one slip
+// can't change both.
 pub fn Assembly.follow(edit self, mark: Mark) {
   spec earlier = old self
-  spec first_new = earlier.flags.size
-  spec made = earlier.change_to_make(mark.event)
-
-  // From when an unknown name leaves until the next meeting, every vote puts its motion in doubt.
-  claim if succeeds { @roll.is_uncertain == earlier.is_uncertain_after(mark.event) }
-  claim if succeeds and mark.event is :vote(_) and earlier.roll.is_uncertain {
-    earlier.floor is some(at)
-      and first_new < @flags.size
-      and is_about(@flags[first_new], earlier.motions[at].proposal.label)
-  }
-
-  // A vote gets a flag for each fault that it has, and for no other. So does an amendment that
-  // doesn't fit, even if it failed. Each of them names the motion on the floor.
-  claim if succeeds and mark.event is :vote(vote) and earlier.terms() is some((rule, room)) {
-    every fault: Fault {
-      has_count_flag(@flags, first_new, fault) == earlier.has_fault(rule, room, vote, fault)
-    }
-  }
-
-  claim if succeeds and mark.event is :vote(_) and earlier.floor is some(at) {
-    was = earlier.motions[at]
-    is_misfit = not was.is_postponement_pending and was.motion.is_last_misfit()
-    has_wording_flag(@flags, first_new) == is_misfit
-      and every new in first_new..@flags.size { is_about(@flags[new], was.proposal.label) }
-  }
-
-  // A change whose motion isn't adopted gets one flag, which is about that motion.
-  claim if succeeds and mark.event is :change(_, some(label)) and made is none {
-    @flags.size == first_new + 1
-      and @flags[first_new].concern is :not_adopted(as_moved)
-      and any business in earlier.motions {
-        is_labeled(business, label) and business.proposal.label == as_moved
-      }
-  }
-
-  // Any other mark is flagged only for a slip in its names, which is about no motion.
-  spec is_barred = mark.event is :change(_, _) and made is none
-  claim if succeeds and mark.event is not :vote(_) and not is_barred {
-    (@flags.size > first_new) == earlier.has_slip(mark.event)
-      and every new in first_new..@flags.size { @flags[new].concern is :slip(_, _) }
-  }
-
-  claim every new in first_new..@flags.size { @flags[new].place == mark.place }
-
-  // No flag is ever taken back.
-  claim earlier.flags.size <= @flags.size
-    and every at, flag in earlier.flags { identical(flag, @flags[at]) }
 
   // The roll and the rules
   claim if succeeds { people_move_as_marked(earlier, mark.event, self) }
   claim roll_changes_only_as_marked(earlier, mark.event, self)
   claim roll_is_never_emptied(earlier, self)
   claim if succeeds { rules_change_only_as_marked(earlier, mark.event, self) }
-  claim change_needs_adoption(earlier, mark.event, self)
+  claim if mark.event is :change(_, some(label)) { change_needs_adoption(earlier, label, self) }
   claim if succeeds { each_change_is_listed(earlier, mark.event, self) }
 
   // Motions and their wording
@@ -174,9 +133,19 @@ pub fn Assembly.follow(edit self, mark: Mark) {
 
   // Votes
   claim if succeeds { meeting_keeps_its_call(earlier, mark.event, self) }
-  claim if succeeds { vote_is_recorded(earlier, mark.event, self) }
+  claim if succeeds and mark.event is :vote(vote) { vote_is_recorded(earlier, vote, self) }
   claim histories_are_kept(earlier, self)
   claim unanimity_needs_enough(earlier, mark.event, self)
+
+  // Flags
+  claim if succeeds and mark.event is :vote(vote) { faults_are_flagged(earlier, vote, self) }
+  claim if succeeds and mark.event is :vote(_) { misfits_are_flagged(earlier, self) }
+  claim if succeeds { uncertainty_lasts_the_meeting(earlier, mark.event, self) }
+  claim if succeeds and mark.event is :vote(_) { uncertain_votes_are_in_doubt(earlier, self) }
+  claim if succeeds { barred_change_is_flagged(earlier, mark.event, self) }
+  claim if succeeds { slips_are_flagged(earlier, mark.event, self) }
+  claim flags_have_their_place(earlier, mark.place, self)
+  claim flags_are_kept(earlier, self)
 
   place = mark.place
   match mark.event {
@@ -407,6 +376,7 @@ fn Assembly.remove(edit self, names: [Text], by_label: Text?, stamp: Stamp) {
       standing(@roll, person) == after_removal(before, names[..at], person)
     }
 
+    invariant any person, _ in @roll.members { not is_named(names, person) }
     invariant (@flags.size > first_new)
       == any done in 0..at { removes_nobody_at(before, names, done) }
     invariant adds_slips(old @flags, @flags, stamp.place)

@@ -32,8 +32,7 @@ spec fn rules_change_only_as_marked(before: Assembly, event: Event, after: Assem
 }
 
 // Nobody gains or loses a vote, and no rule changes, by a motion that the assembly didn't adopt.
-spec fn change_needs_adoption(before: Assembly, event: Event, after: Assembly) -> Bool {
-  :change(_, some(label)) = event else return true
+spec fn change_needs_adoption(before: Assembly, label: Str, after: Assembly) -> Bool {
   (identical(after.roll, before.roll) and identical(after.rules, before.rules))
     or any business in before.motions {
       is_labeled(business, label) and business.status is :adopted

@@ -9,8 +9,7 @@ spec fn meeting_keeps_its_call(before: Assembly, event: Event, after: Assembly) 
 }
 
 // A vote goes on record with the rule and the room of that moment.
-spec fn vote_is_recorded(before: Assembly, event: Event, after: Assembly) -> Bool {
-  :vote(vote) = event else return true
+spec fn vote_is_recorded(before: Assembly, vote: Vote, after: Assembly) -> Bool {
   at = before.floor else return true
   after.motions[at].history.last() is some(entry)
     and entry.step is :voted(_, poll, _)
