@@ -169,8 +169,8 @@ fn Splice.would_run_together(self, seam: Size, closed: Wording) -> Bool {
   if @is_seam(seam + 1) and @is_spaced_by_punctuation(seam + 1) { return false }
   if closed.joins_at(seam) { return true }
 
-  // It would only hang from another mark. That is right after an opening one, as in "$.50", or if
-  // it already hung there, like the slash of "5%/mes".
+  // What is left is a mark that would hang from another. It may hang from an opening one, as in
+  // "$.50", or where it already did, like the slash of "5%/mes".
   (left, right) = @old_sides(seam)
   already_hung = @was_closed(seam) and @beneath.leads_at(left) and @beneath.leads_at(right)
   @shape_at(seam - 1) is not :opening and not already_hung
